@@ -1,5 +1,3 @@
-import ./timeline { Seam }
-
 fn schedule_of(interval: Int, tolerance: Int, seconds: [Int]) -> Schedule {
   seams = seconds.map(length => Seam { name: "seam", planned: length * 1s })
   service = Service { name: "clean", interval: interval * 1s, tolerance: tolerance * 1s }
@@ -37,4 +35,74 @@ test "a break goes earlier in its window if that saves a later one" {
 
 test "no tolerance makes room for a seam that's longer than the interval" {
   expect schedule_of(100, 500, [10, 101]).next_break(0, 100s) == :impossible
+}
+
+fn explanation(schedule: Schedule) -> Text? {
+  schedule.refusal(0, schedule.service.interval).map(refusal => "{refusal}")
+}
+
+expect explanation(schedule_of(100, 30, [80, 40])) is none
+
+expect explanation(schedule_of(100, 10, [80, 40]))
+  == `"clean" falls due 20s into seam "seam" (index 1), and may be at most 10s early`
+
+expect explanation(schedule_of(100, 500, [10, 101]))
+  == `seam "seam" (index 1) takes 101s, but "clean" is due every 100s`
+
+test "a refusal doesn't blame a seam that an earlier break gets past" {
+  expect schedule_of(100, 30, [70, 20, 50, 60, 200]).refusal(0, 100s)?.seam_index == 4
+}
+
+// What a search of every placing finds. `welded` is the most seams that any placing gets through.
+// If that's all of them, `breaks` is the fewest that it takes.
+data Best { welded: Int, breaks: Int }
+
+// Tries the next seam both with and without a break before it. `used` is the arc counter.
+fn search(interval: Int, tolerance: Int, used: Int, seconds: [Int]) -> Best {
+  length = seconds.first()
+    else return Best { welded: 0, breaks: if used == interval { 1 } else { 0 } }
+
+  var options = [Best { welded: 0, breaks: 0 }].list()
+  if used + length <= interval {
+    rest = search(interval, tolerance, used + length, seconds[1..])
+    options.push(Best { welded: rest.welded + 1, breaks: rest.breaks })
+  }
+
+  if interval - used <= tolerance and length <= interval {
+    rest = search(interval, tolerance, length, seconds[1..])
+    options.push(Best { welded: rest.welded + 1, breaks: rest.breaks + 1 })
+  }
+
+  options.min_by(best => (-best.welded, best.breaks)) else panic("there's always an option")
+}
+
+// Follows a schedule from its start, and counts its breaks.
+fn count_breaks(schedule: Schedule, left: ArcTime) -> Int {
+  var count = 0, next = schedule.next_break(0, left)
+  while next is :at(boundary) {
+    count += 1
+    next = schedule.next_break(boundary, schedule.service.interval)
+  }
+
+  expect next == :unneeded
+  count
+}
+
+test "every small plan agrees with a search of all its placings" {
+  interval = 4
+  tolerance = each(0..=5)
+  used = each(0..=4)
+
+  // Each number stands for five seams, of 1 to 5 seconds.
+  for number in 0..5.pow(5) {
+    seconds = List.filled_by(5, digit => number / 5.pow(digit) % 5 + 1)
+    schedule = schedule_of(interval, tolerance, seconds)
+    best = search(interval, tolerance, used, seconds)
+    left = (interval - used) * 1s
+    if best.welded == seconds.size {
+      expect count_breaks(schedule, left) == best.breaks
+    } else {
+      expect schedule.refusal(0, left)?.seam_index == best.welded
+    }
+  }
 }
