@@ -1,0 +1,120 @@
+// One torch's arc counters and its place in the plan. It decides what may happen next, and runs
+// nothing itself.
+import ./schedule { Placement, Refusal, Schedule, Service }
+import ./timeline { ArcTime, Seam, Timeline }
+
+// `arc` is the arc time since a service last succeeded, and `has_failed` says whether its latest
+// attempt failed.
+pub data Counter { arc: ArcTime = 0s, has_failed: Bool = false }
+
+// Why a call was turned down. A case's Text is the name of a service.
+pub type Problem =
+  | refused(Refusal)
+  | break_due(Text)
+  | break_failed(Text)
+  | mid_seam
+  | no_seam_left
+  | duplicate_service(Text)
+  | plan_too_long
+
+Problem is Shown {
+  fn text(self) -> Text {
+    match self {
+      :refused(refusal) => "the plan is refused: {refusal}"
+      :break_due(name) => "\"{name}\" has to run before the next seam"
+      :break_failed(name) => "\"{name}\" failed, and has to succeed before the next seam"
+      :mid_seam => "a seam is being welded"
+      :no_seam_left => "the plan has no seams left"
+      :duplicate_service(name) => "\"{name}\" is already registered"
+      :plan_too_long => "the plan's arc time is more than a Duration can hold"
+    }
+  }
+}
+
+// A seam that's being welded. It can't be dropped, so its arc time can't go uncounted.
+pub unique type Bead { pub readonly seam: Seam } must finish
+
+// One service's schedule for the loaded plan, and its counter.
+pub data Track { schedule: Schedule, counter: Counter }
+
+// The arc time until the service is due. One that has failed or been overrun is due now.
+fn Track.left(self) -> ArcTime {
+  if @counter.has_failed or @counter.arc >= @schedule.service.interval { return 0s }
+  @schedule.service.interval - @counter.arc
+}
+
+fn Track.next_break(self, boundary: Size) -> Placement { @schedule.next_break(boundary, @left()) }
+
+// A service that has no time left is due even if the plan is refused.
+fn Track.is_due(self, boundary: Size) -> Bool {
+  @left() == 0s or @next_break(boundary) == :at(boundary)
+}
+
+// Of the services' refusals, returns the one that names the earliest seam.
+fn first_refusal(tracks: [Track], boundary: Size) -> Refusal? {
+  refusals = tracks.filter_map(track => track.schedule.refusal(boundary, track.left()))
+  refusals.min_by(refusal => refusal.seam_index)
+}
+
+pub type Activity = idle | welding
+
+// `boundary` is the one that the torch is at, or that the seam it's welding began at.
+pub type Ledger {
+  pub readonly tracks: List<Track>,
+  pub readonly timeline: Timeline,
+  pub readonly boundary: Size,
+  pub readonly activity: Activity,
+}
+
+pub fn Ledger.new() -> Ledger {
+  Ledger { tracks: [], timeline: Timeline.empty(), boundary: 0, activity: :idle }
+}
+
+pub fn Ledger.register(edit self, service: Service, counter: Counter) fails Problem {
+  if @activity is :welding { fail :mid_seam }
+  if @counter(service.name) is not none { fail :duplicate_service(service.name) }
+  @tracks.push(Track { schedule: Schedule.new(service, @timeline), counter })
+}
+
+pub fn Ledger.counter(self, name: Str) -> Counter? {
+  @tracks.first_where(track => track.schedule.service.name == name)?.counter
+}
+
+pub fn Ledger.load(edit self, seams: [Seam]) fails Problem {
+  if @activity is :welding { fail :mid_seam }
+  timeline = Timeline.of(seams) else fail :plan_too_long
+  tracks = @tracks.map(track => Track {
+    schedule: Schedule.new(track.schedule.service, timeline),
+    counter: track.counter,
+  })
+
+  if first_refusal(tracks, 0) is some(refusal) { fail :refused(refusal) }
+  @tracks = tracks
+  @timeline = timeline
+  @boundary = 0
+}
+
+pub fn Ledger.start_seam(edit self) -> Bead fails Problem {
+  if @activity is :welding { fail :mid_seam }
+  seam = @timeline.seams.get(@boundary) else fail :no_seam_left
+  if @tracks.first_where(track => track.counter.has_failed) is some(track) {
+    fail :break_failed(track.schedule.service.name)
+  }
+
+  if first_refusal(@tracks, @boundary) is some(refusal) { fail :refused(refusal) }
+  if @tracks.first_where(track => track.is_due(@boundary)) is some(track) {
+    fail :break_due(track.schedule.service.name)
+  }
+
+  @activity = :welding
+  Bead { seam }
+}
+
+pub fn Ledger.finish_seam(edit self, take bead: Bead, actual: ArcTime) {
+  require @activity is :welding
+
+  Bead { .. } = take bead
+  for edit track in @tracks { track.counter.arc += actual }
+  @boundary += 1
+  @activity = :idle
+}

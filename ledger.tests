@@ -1,0 +1,76 @@
+const clean = Service { name: "clean", interval: 100s, tolerance: 30s }
+const tip = Service { name: "tip", interval: 150s, tolerance: 5s }
+
+fn seams_of(seconds: [Int]) -> List<Seam> {
+  seconds.map(length => Seam { name: "{length}", planned: length * 1s })
+}
+
+fn ledger_with(services: [Service], seconds: [Int]) -> Ledger {
+  var ledger = Ledger.new()
+  for service in services { ledger.register(service, Counter {}) }
+  ledger.load(seams_of(seconds))
+  ledger
+}
+
+fn Ledger.weld(edit self, actual: ArcTime) {
+  bead = @start_seam()
+  @finish_seam(take bead, actual)
+}
+
+test "every counter gets a seam's actual arc time, and not its planned time" {
+  var ledger = ledger_with([clean, tip], [40])
+  ledger.weld(42.5s)
+  expect ledger.counter("clean")?.arc == 42.5s and ledger.counter("tip")?.arc == 42.5s
+  expect ledger.counter("liner") is none
+  expect ledger.weld(1s) fails :no_seam_left
+}
+
+test "a seam can't start at a boundary that has a break" {
+  var ledger = ledger_with([clean], [80, 40])
+  ledger.weld(80s)
+  expect ledger.weld(40s) fails :break_due("clean")
+}
+
+test "counters carry over to the next plan" {
+  var ledger = ledger_with([clean], [80])
+  ledger.weld(80s)
+  ledger.load(seams_of([40]))
+  expect ledger.weld(40s) fails :break_due("clean")
+}
+
+test "a refused plan names its earliest bad seam, and leaves the old plan loaded" {
+  var ledger = ledger_with([clean, tip], [10])
+  before = ledger
+  expect ledger.load(seams_of([80, 80, 120])) fails :refused(Refusal { seam_index: 1, .. })
+  expect ledger == before
+}
+
+test "a seam that runs short can leave the next break too early, which refuses the plan" {
+  var ledger = ledger_with([clean], [80, 60])
+  ledger.weld(50s)
+  expect ledger.weld(60s) fails :refused(Refusal { seam_index: 1, .. })
+
+  ledger.load(seams_of([30, 30]))
+  ledger.weld(30s)
+}
+
+test "nothing changes the plan or the services in the middle of a seam" {
+  var ledger = ledger_with([clean], [10, 10])
+  bead = ledger.start_seam()
+  expect ledger.weld(10s) fails :mid_seam
+  expect ledger.load([]) fails :mid_seam
+  expect ledger.register(tip, Counter {}) fails :mid_seam
+  ledger.finish_seam(take bead, 10s)
+}
+
+test "two services can't share a name" {
+  var ledger = ledger_with([clean], [])
+  expect ledger.register(Service { ..tip, name: "clean" }, Counter {}) fails :duplicate_service(
+    "clean"
+  )
+}
+
+test "a plan too long to add up is turned down" {
+  var ledger = Ledger.new()
+  expect ledger.load(seams_of([1 << 40, 1 << 40])) fails :plan_too_long
+}
