@@ -34,6 +34,27 @@ Problem is Shown {
 // A seam that's being welded. It can't be dropped, so its arc time can't go uncounted.
 pub unique type Bead { pub readonly seam: Seam } must finish
 
+// A break that has started. It can't be dropped, so it's always recorded as done or failed.
+pub unique type Break { pub readonly track_index: Size } must finish
+
+// What an action says of its work. A failure's Text is the reason.
+pub type Outcome = done | failed(Text)
+
+// One run of a service's action. `arc` is what its counter read, which is more than the interval
+// if the seam before it ran over.
+pub data Report { service: Text, boundary: Size, arc: ArcTime, outcome: Outcome }
+
+Report is Shown {
+  fn text(self) -> Text {
+    ending = match @outcome {
+      :done => "done"
+      :failed(reason) => "failed: {reason}"
+    }
+
+    "{@service} at boundary {@boundary}, after {@arc} of arc: {ending}"
+  }
+}
+
 // One service's schedule for the loaded plan, and its counter.
 pub data Track { schedule: Schedule, counter: Counter }
 
@@ -56,7 +77,7 @@ fn first_refusal(tracks: [Track], boundary: Size) -> Refusal? {
   refusals.min_by(refusal => refusal.seam_index)
 }
 
-pub type Activity = idle | welding
+pub type Activity = idle | welding | servicing
 
 // `boundary` is the one that the torch is at, or that the seam it's welding began at.
 pub type Ledger {
@@ -71,6 +92,8 @@ pub fn Ledger.new() -> Ledger {
 }
 
 pub fn Ledger.register(edit self, service: Service, counter: Counter) fails Problem {
+  proved require @activity is not :servicing
+
   if @activity is :welding { fail :mid_seam }
   if @counter(service.name) is not none { fail :duplicate_service(service.name) }
   @tracks.push(Track { schedule: Schedule.new(service, @timeline), counter })
@@ -81,6 +104,8 @@ pub fn Ledger.counter(self, name: Str) -> Counter? {
 }
 
 pub fn Ledger.load(edit self, seams: [Seam]) fails Problem {
+  proved require @activity is not :servicing
+
   if @activity is :welding { fail :mid_seam }
   timeline = Timeline.of(seams) else fail :plan_too_long
   tracks = @tracks.map(track => Track {
@@ -95,6 +120,8 @@ pub fn Ledger.load(edit self, seams: [Seam]) fails Problem {
 }
 
 pub fn Ledger.start_seam(edit self) -> Bead fails Problem {
+  proved require @activity is not :servicing
+
   if @activity is :welding { fail :mid_seam }
   seam = @timeline.seams.get(@boundary) else fail :no_seam_left
   if @tracks.first_where(track => track.counter.has_failed) is some(track) {
@@ -117,4 +144,28 @@ pub fn Ledger.finish_seam(edit self, take bead: Bead, actual: ArcTime) {
   for edit track in @tracks { track.counter.arc += actual }
   @boundary += 1
   @activity = :idle
+}
+
+// Starts a service's break, or returns none if it has none at this boundary.
+pub fn Ledger.start_break(edit self, track_index: Size) -> Break? {
+  proved require @activity is :idle, track_index < @tracks.size
+
+  if not @tracks[track_index].is_due(@boundary) { return none }
+  @activity = :servicing
+  Break { track_index }
+}
+
+pub fn Ledger.finish_break(edit self, take started: Break, take outcome: Outcome) -> Report {
+  proved require @activity is :servicing, started.track_index < @tracks.size
+
+  Break { track_index } = take started
+  edit track = @tracks[track_index]
+  arc = track.counter.arc
+  match outcome {
+    :done => track.counter = Counter {}
+    :failed(_) => track.counter.has_failed = true
+  }
+
+  @activity = :idle
+  Report { service: track.schedule.service.name, boundary: @boundary, arc, outcome }
 }

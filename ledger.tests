@@ -74,3 +74,51 @@ test "a plan too long to add up is turned down" {
   var ledger = Ledger.new()
   expect ledger.load(seams_of([1 << 40, 1 << 40])) fails :plan_too_long
 }
+
+fn Ledger.service(edit self, track_index: Size, outcome: Outcome) -> Report? {
+  started = try @start_break(track_index)
+  @finish_break(take started, outcome)
+}
+
+test "a break that succeeds resets its own counter, and no other" {
+  var ledger = ledger_with([clean, tip], [80, 40])
+  expect ledger.service(0, :done) is none
+  ledger.weld(80s)
+  expect ledger.service(1, :done) is none
+  expect ledger.service(0, :done)
+    == Report { service: "clean", boundary: 1, arc: 80s, outcome: :done }
+  expect ledger.counter("clean") == Counter {} and ledger.counter("tip")?.arc == 80s
+  ledger.weld(40s)
+}
+
+test "a failed break blocks even a new plan that wouldn't have needed it" {
+  var ledger = ledger_with([clean], [80, 40])
+  ledger.weld(80s)
+  _ = ledger.service(0, :failed("jammed"))
+  expect ledger.counter("clean") == Counter { arc: 80s, has_failed: true }
+  expect ledger.weld(40s) fails :break_failed("clean")
+
+  ledger.load(seams_of([1]))
+  expect ledger.weld(1s) fails :break_failed("clean")
+  expect ledger.service(0, :done) is not none
+  ledger.weld(1s)
+}
+
+test "a seam that runs long brings a break forward" {
+  var ledger = ledger_with([clean], [50, 40, 40])
+  ledger.weld(75s)
+  expect ledger.service(0, :done)?.boundary == 1
+}
+
+test "a seam that overruns the due time is followed by the break, even at the plan's end" {
+  var ledger = ledger_with([clean], [50])
+  ledger.weld(130s)
+  expect ledger.service(0, :done)?.arc == 130s
+}
+
+test "an overdue break runs even though the rest of the plan is refused" {
+  var ledger = ledger_with([clean], [30, 50, 60])
+  ledger.weld(100s)
+  expect ledger.service(0, :done) is not none
+  expect ledger.weld(50s) fails :refused(Refusal { seam_index: 2, .. })
+}
