@@ -1,0 +1,106 @@
+// Stands for the cell's service station.
+port Station {
+  run(service: Str) -> Outcome
+}
+
+type WorkingStation {}
+
+WorkingStation is Station {
+  fn run(self, _service: Str) -> Outcome { :done }
+}
+
+with Station = WorkingStation {}
+
+const clean = Service { name: "clean", interval: 100s, tolerance: 30s }
+const tip = Service { name: "tip", interval: 200s, tolerance: 50s }
+
+fn prepare(edit torch: Torch, seconds: [Int]) {
+  torch.register(clean, () => Station.run("clean"))
+  torch.register(tip, () => Station.run("tip"))
+  torch.load(seconds.map(length => Seam { name: "{length}", planned: length * 1s }))
+}
+
+fn weld_as_planned(edit torch: Torch) {
+  bead = torch.start_seam()
+  actual = bead.seam.planned
+  torch.finish_seam(take bead, actual)
+}
+
+fn services_run() -> List<Text> { Station.run.calls.map(call => call.args.service) }
+
+test "each action runs at its own boundaries" {
+  with_torch((edit torch) => {
+    prepare(edit torch, [40, 40, 40, 40, 50, 50])
+    var reports = torch.run_breaks()
+    while not torch.seams_left().is_empty() {
+      weld_as_planned(edit torch)
+      reports.append(torch.run_breaks())
+    }
+
+    expect reports.map(report => "{report}") == [
+      "clean at boundary 2, after 80s of arc: done",
+      "clean at boundary 4, after 80s of arc: done",
+      "tip at boundary 4, after 160s of arc: done",
+      "clean at boundary 6, after 100s of arc: done",
+    ]
+  })
+
+  expect services_run() == ["clean", "clean", "tip", "clean"]
+}
+
+test "a failed action blocks the next seam, and only that action is run again" {
+  Station.run.answer_next(:failed("jammed"))
+  with_torch((edit torch) => {
+    torch.register(clean, () => Station.run("clean"), Counter { arc: 100s })
+    torch.register(tip, () => Station.run("tip"), Counter { arc: 200s })
+    torch.load([Seam { name: "root", planned: 10s }])
+    expect torch.run_breaks().map(report => report.outcome) == [:failed("jammed"), :done]
+    expect weld_as_planned(edit torch) fails :break_failed("clean")
+    expect torch.counter("clean") == Counter { arc: 100s, has_failed: true }
+
+    expect torch.run_breaks().map(report => report.outcome) == [:done]
+    weld_as_planned(edit torch)
+  })
+
+  expect services_run() == ["clean", "tip", "clean"]
+}
+
+test "a failure that was saved before a restart still blocks the torch" {
+  with_torch((edit torch) => {
+    torch.register(clean, () => Station.run("clean"), Counter { arc: 80s, has_failed: true })
+    torch.load([Seam { name: "tack", planned: 1s }])
+    expect weld_as_planned(edit torch) fails :break_failed("clean")
+  })
+}
+
+test "no action runs in the middle of a seam" {
+  with_torch((edit torch) => {
+    prepare(edit torch, [100])
+    bead = torch.start_seam()
+    expect torch.run_breaks() fails :mid_seam
+    torch.finish_seam(take bead, 100s)
+  })
+
+  expect Station.run never called
+}
+
+test "a duplicate's action isn't kept" {
+  with_torch((edit torch) => {
+    torch.register(clean, () => Station.run("clean"))
+    expect torch.register(clean, () => Station.run("duplicate")) fails :duplicate_service("clean")
+    torch.register(tip, () => Station.run("tip"), Counter { arc: 200s })
+    _ = torch.run_breaks()
+  })
+
+  expect services_run() == ["tip"]
+}
+
+test "two torches keep their own counters" {
+  runs.keeping(() => {
+    var lead = Torch.new(), trail = Torch.new()
+    prepare(edit lead, [40])
+    prepare(edit trail, [40])
+    weld_as_planned(edit lead)
+    expect lead.counter("clean")?.arc == 40s and trail.counter("clean")?.arc == 0s
+  })
+}
