@@ -55,6 +55,9 @@ Report is Shown {
   }
 }
 
+// Boundary i comes just before the plan's seam i, and the last comes after its last seam.
+pub data PlannedBreak { service: Text, boundary: Size }
+
 // One service's schedule for the loaded plan, and its counter.
 pub data Track { schedule: Schedule, counter: Counter }
 
@@ -117,6 +120,25 @@ pub fn Ledger.load(edit self, seams: [Seam]) fails Problem {
   @tracks = tracks
   @timeline = timeline
   @boundary = 0
+}
+
+pub fn Ledger.planned_breaks(self) -> List<PlannedBreak> fails Problem {
+  if first_refusal(@tracks, @boundary) is some(refusal) { fail :refused(refusal) }
+
+  var breaks = List<PlannedBreak>()
+  for track in @tracks {
+    service = track.schedule.service
+    var next = track.next_break(@boundary)
+    for boundary in @boundary..@timeline.times.size {
+      if next != :at(boundary) { continue }
+      breaks.push(PlannedBreak { service: service.name, boundary })
+      next = track.schedule.next_break(boundary, service.interval)
+    }
+  }
+
+  // The sort is stable, so a boundary's breaks stay in the order that they'll run in.
+  breaks.sort_by(planned => planned.boundary)
+  breaks
 }
 
 pub fn Ledger.start_seam(edit self) -> Bead fails Problem {

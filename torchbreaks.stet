@@ -16,6 +16,7 @@ pub type Refusal = schedule.Refusal
 pub type Bead = ledger.Bead
 pub type Counter = ledger.Counter
 pub type Outcome = ledger.Outcome
+pub type PlannedBreak = ledger.PlannedBreak
 pub type Problem = ledger.Problem
 pub type Report = ledger.Report
 
@@ -52,6 +53,10 @@ pub fn Torch.register(
 
 // Replaces what's left of the plan, and keeps the counters. If it fails, nothing changes.
 pub fn Torch.load(edit self, seams: [Seam]) fails Problem { @ledger.load(seams) }
+
+// The breaks to come, in order, if each seam takes its planned time and each action succeeds. It
+// fails if the actual arc times have left no way to weld the rest of the plan.
+pub fn Torch.planned_breaks(self) -> List<PlannedBreak> fails Problem { @ledger.planned_breaks() }
 
 // Runs the actions that are due at this boundary, once each, in the order they were registered.
 // Call it before each seam and after the last. Calling it again retries those that failed.

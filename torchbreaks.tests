@@ -104,3 +104,30 @@ test "two torches keep their own counters" {
     expect lead.counter("clean")?.arc == 40s and trail.counter("clean")?.arc == 0s
   })
 }
+
+fn forecast(torch: Torch) -> Text {
+  torch.planned_breaks().map(planned => "{planned.service} {planned.boundary}").join(", ")
+}
+
+test "the planned breaks follow the actual arc times" {
+  with_torch((edit torch) => {
+    prepare(edit torch, [40, 40, 40, 40, 50, 50])
+    expect forecast(torch) == "clean 2, clean 4, tip 4, clean 6"
+
+    bead = torch.start_seam()
+    expect forecast(torch) == "clean 2, clean 4, tip 4, clean 6"
+    torch.finish_seam(take bead, 75s)
+    expect forecast(torch) == "clean 1, clean 3, tip 4, clean 5"
+  })
+
+  expect Station.run never called
+}
+
+test "there are no planned breaks once a short seam has spoiled the plan" {
+  with_torch((edit torch) => {
+    prepare(edit torch, [80, 60])
+    bead = torch.start_seam()
+    torch.finish_seam(take bead, 50s)
+    expect forecast(torch) fails :refused(Refusal { seam_index: 1, .. })
+  })
+}
