@@ -36,10 +36,16 @@ pub type Schedule {
   pub readonly timeline: Timeline,
   stops: List<Size>,
 }
+  claim are_stops(@service, @timeline, @stops, 0)
 
 pub fn Schedule.new(service: Service, timeline: Timeline) -> Schedule {
+  claim result.service == service and result.timeline == timeline
+
   var stops = List<Size>()
   for boundary in reverse 0..timeline.times.size {
+    invariant are_stops(service, timeline, stops, boundary)
+    invariant every stop in stops { stop >= boundary }
+
     due = timeline.times[boundary] + service.interval
     if place(service, timeline, stops, boundary + 1, due) is not :impossible {
       stops.push(boundary)
@@ -53,12 +59,22 @@ pub fn Schedule.new(service: Service, timeline: Timeline) -> Schedule {
 pub fn Schedule.next_break(self, boundary: Size, left: ArcTime) -> Placement {
   require boundary < @timeline.times.size
 
+  spec due = @timeline.times[boundary].micros() + left.micros()
+  claim (result is :unneeded) == (due > @timeline.total().micros())
+  claim (result is :impossible) == not can_finish(@service, @timeline, boundary, due)
+  claim if result is :at(stop) {
+    boundary <= stop < @timeline.times.size
+      and is_in_window(@service, @timeline, stop, due)
+      and can_finish_after(@service, @timeline, stop)
+  }
+
   place(@service, @timeline, @stops, boundary, @timeline.times[boundary] + left)
 }
 
 // Says why the next break is impossible, or returns none if it isn't.
 pub fn Schedule.refusal(self, boundary: Size, left: ArcTime) -> Refusal? {
   require boundary < @timeline.times.size, left <= @service.interval
+  claim (result is none) == (@next_break(boundary, left) is not :impossible)
 
   if @next_break(boundary, left) is not :impossible { return none }
 
@@ -105,10 +121,65 @@ fn place(
   earliest: Size,
   due: Duration,
 ) -> Placement {
+  proved require are_stops(service, timeline, stops, earliest)
+  claim (result is :unneeded) == (due > timeline.total())
+  claim (result is :impossible) == not can_finish(service, timeline, earliest, due.micros())
+  claim if result is :at(stop) {
+    earliest <= stop < timeline.times.size
+      and is_in_window(service, timeline, stop, due.micros())
+      and can_finish_after(service, timeline, stop)
+  }
+
   if due > timeline.total() { return :unneeded }
 
   too_late = stops.partition_point(stop => timeline.times[stop] > due)
   stop = stops.get(too_late) else return :impossible
   if stop < earliest or due - timeline.times[stop] > service.tolerance { return :impossible }
   :at(stop)
+}
+
+// The claims use these definitions. Their times are exact counts of microseconds.
+
+// Whether a break at this boundary is neither late nor more than its tolerance early.
+pub spec fn is_in_window(service: Service, timeline: Timeline, boundary: Int, due: Int) -> Bool {
+  0 <= boundary < timeline.times.size
+    and 0 <= due - timeline.times[boundary].micros() <= service.tolerance.micros()
+}
+
+// Whether some placing of breaks, from `earliest` on, puts each in its window until the plan ends.
+pub spec fn can_finish(service: Service, timeline: Timeline, earliest: Int, due: Int) -> Bool {
+  decreases timeline.times.size - earliest
+
+  due > timeline.total().micros() or any boundary in earliest..timeline.times.size {
+    is_in_window(service, timeline, boundary, due)
+      and can_finish(
+        service,
+        timeline,
+        boundary + 1,
+        timeline.times[boundary].micros() + service.interval.micros(),
+      )
+  }
+}
+
+// The same, once a break has been taken at `stop`.
+pub spec fn can_finish_after(service: Service, timeline: Timeline, stop: Int) -> Bool {
+  0 <= stop < timeline.times.size
+    and can_finish(
+      service,
+      timeline,
+      stop + 1,
+      timeline.times[stop].micros() + service.interval.micros(),
+    )
+}
+
+// Whether the list is last first, has only boundaries that can take a break, and has all of those
+// from `earliest` on.
+spec fn are_stops(service: Service, timeline: Timeline, stops: [Size], earliest: Int) -> Bool {
+  (every i in 0..stops.size {
+    every j in 0..i { stops[j] > stops[i] }
+  })
+    and (every stop in stops { can_finish_after(service, timeline, stop) })
+    and every boundary in earliest..timeline.times.size {
+      if can_finish_after(service, timeline, boundary) { stops.has(boundary) }
+    }
 }
