@@ -1,6 +1,6 @@
 // One torch's arc counters and its place in the plan. It decides what may happen next, and runs
 // nothing itself.
-import ./schedule { Placement, Refusal, Schedule, Service }
+import ./schedule { Placement, Refusal, Schedule, Service, can_finish }
 import ./timeline { ArcTime, Seam, Timeline }
 
 // `arc` is the arc time since a service last succeeded, and `has_failed` says whether its latest
@@ -76,6 +76,10 @@ fn Track.is_due(self, boundary: Size) -> Bool {
 
 // Of the services' refusals, returns the one that names the earliest seam.
 fn first_refusal(tracks: [Track], boundary: Size) -> Refusal? {
+  proved require every track in tracks { boundary < track.schedule.timeline.times.size }
+  claim (result is none)
+    == every track in tracks { track.can_weld(track.schedule.timeline, boundary) }
+
   refusals = tracks.filter_map(track => track.schedule.refusal(boundary, track.left()))
   refusals.min_by(refusal => refusal.seam_index)
 }
@@ -89,6 +93,9 @@ pub type Ledger {
   pub readonly boundary: Size,
   pub readonly activity: Activity,
 }
+  claim @boundary <= @timeline.seams.size
+  claim if @activity is :welding { @boundary < @timeline.seams.size }
+  claim every track in @tracks { track.schedule.timeline == @timeline }
 
 pub fn Ledger.new() -> Ledger {
   Ledger { tracks: [], timeline: Timeline.empty(), boundary: 0, activity: :idle }
@@ -96,6 +103,11 @@ pub fn Ledger.new() -> Ledger {
 
 pub fn Ledger.register(edit self, service: Service, counter: Counter) fails Problem {
   proved require @activity is not :servicing
+  claim if fails { self == old self }
+  claim if succeeds {
+    @services() == (old self).services() + [service]
+      and @counters() == (old self).counters() + [counter]
+  }
 
   if @activity is :welding { fail :mid_seam }
   if @counter(service.name) is not none { fail :duplicate_service(service.name) }
@@ -108,6 +120,12 @@ pub fn Ledger.counter(self, name: Str) -> Counter? {
 
 pub fn Ledger.load(edit self, seams: [Seam]) fails Problem {
   proved require @activity is not :servicing
+  claim @services() == (old self).services() and @counters() == (old self).counters()
+  claim if succeeds { @timeline.seams == seams and @boundary == 0 } else { self == old self }
+  claim succeeds
+    == (old @activity is :idle
+      and Timeline.of(seams) is some(timeline)
+      and every track in old @tracks { track.can_weld(timeline, 0) })
 
   if @activity is :welding { fail :mid_seam }
   timeline = Timeline.of(seams) else fail :plan_too_long
@@ -143,6 +161,28 @@ pub fn Ledger.planned_breaks(self) -> List<PlannedBreak> fails Problem {
 
 pub fn Ledger.start_seam(edit self) -> Bead fails Problem {
   proved require @activity is not :servicing
+  claim @tracks == old @tracks and @timeline == old @timeline and @boundary == old @boundary
+  claim @activity == if succeeds { :welding } else { old @activity }
+  claim if succeeds {
+    old @activity is :idle and result.seam == @timeline.seams[@boundary]
+  }
+
+  claim if fails :refused(_) {
+    any track in @tracks { not track.can_weld(@timeline, @boundary) }
+  }
+
+  claim if succeeds {
+    every track in @tracks { track.can_weld(@timeline, @boundary) }
+  }
+
+  // No seam starts after a failed action, or if it's planned to outlast a service's interval.
+  claim if succeeds {
+    every track in @tracks {
+      not track.counter.has_failed
+        and track.counter.arc.micros() + result.seam.planned.micros()
+          <= track.schedule.service.interval.micros()
+    }
+  }
 
   if @activity is :welding { fail :mid_seam }
   seam = @timeline.seams.get(@boundary) else fail :no_seam_left
@@ -161,6 +201,11 @@ pub fn Ledger.start_seam(edit self) -> Bead fails Problem {
 
 pub fn Ledger.finish_seam(edit self, take bead: Bead, actual: ArcTime) {
   require @activity is :welding
+  claim @activity is :idle and @timeline == old @timeline and @boundary == old @boundary + 1
+  claim @services() == (old self).services()
+  claim every i, before in old @tracks {
+    @tracks[i].counter == Counter { ..before.counter, arc: before.counter.arc + actual }
+  }
 
   Bead { .. } = take bead
   for edit track in @tracks { track.counter.arc += actual }
@@ -171,6 +216,13 @@ pub fn Ledger.finish_seam(edit self, take bead: Bead, actual: ArcTime) {
 // Starts a service's break, or returns none if it has none at this boundary.
 pub fn Ledger.start_break(edit self, track_index: Size) -> Break? {
   proved require @activity is :idle, track_index < @tracks.size
+  claim @tracks == old @tracks and @timeline == old @timeline and @boundary == old @boundary
+  claim @activity == if result is none { :idle } else { :servicing }
+  claim if result is some(started) {
+    started.track_index == track_index and @tracks[track_index].may_be_serviced()
+  }
+
+  claim if @tracks[track_index].must_be_serviced() { result is not none }
 
   if not @tracks[track_index].is_due(@boundary) { return none }
   @activity = :servicing
@@ -179,6 +231,15 @@ pub fn Ledger.start_break(edit self, track_index: Size) -> Break? {
 
 pub fn Ledger.finish_break(edit self, take started: Break, take outcome: Outcome) -> Report {
   proved require @activity is :servicing, started.track_index < @tracks.size
+
+  spec index = old started.track_index
+  spec before = (old @tracks)[index].counter
+  claim @activity is :idle and @timeline == old @timeline and @boundary == old @boundary
+  claim @services() == (old self).services()
+  claim every i, track in old @tracks { i == index or @tracks[i] == track }
+  claim @tracks[index].counter
+    == if old outcome is :done { Counter {} } else { Counter { ..before, has_failed: true } }
+  claim result.outcome == old outcome and result.service == @tracks[index].schedule.service.name
 
   Break { track_index } = take started
   edit track = @tracks[track_index]
@@ -190,4 +251,30 @@ pub fn Ledger.finish_break(edit self, take started: Break, take outcome: Outcome
 
   @activity = :idle
   Report { service: track.schedule.service.name, boundary: @boundary, arc, outcome }
+}
+
+// The claims use these definitions, which don't call the code that they judge.
+
+pub spec fn Ledger.services(self) -> [Service] { @tracks.map(track => track.schedule.service) }
+pub spec fn Ledger.counters(self) -> [Counter] { @tracks.map(track => track.counter) }
+
+pub spec fn Track.must_be_serviced(self) -> Bool {
+  @counter.has_failed or @counter.arc >= @schedule.service.interval
+}
+
+// A break is either a retry, or at most its tolerance early.
+pub spec fn Track.may_be_serviced(self) -> Bool {
+  @counter.has_failed or @schedule.service.interval - @counter.arc <= @schedule.service.tolerance
+}
+
+// Whether some placing of this service's breaks gets from the boundary to the end of the plan.
+spec fn Track.can_weld(self, timeline: Timeline, boundary: Int) -> Bool {
+  left = if @must_be_serviced() { 0s } else { @schedule.service.interval - @counter.arc }
+  0 <= boundary < timeline.times.size
+    and can_finish(
+      @schedule.service,
+      timeline,
+      boundary,
+      timeline.times[boundary].micros() + left.micros(),
+    )
 }

@@ -4,7 +4,7 @@
 pub module
 
 import runs
-import ./ledger { Ledger }
+import ./ledger { Ledger, Track }
 import ./schedule
 import ./timeline
 
@@ -61,10 +61,28 @@ pub fn Torch.planned_breaks(self) -> List<PlannedBreak> fails Problem { @ledger.
 // Runs the actions that are due at this boundary, once each, in the order they were registered.
 // Call it before each seam and after the last. Calling it again retries those that failed.
 pub fn Torch.run_breaks(edit self) -> List<Report> fails Problem uses tasks {
+  claim fails == (old self).is_welding()
+  claim if fails { @ledger == old @ledger }
+  claim @ledger.services() == (old @ledger).services()
+
+  // A counter changes only by a reset, when its own service is reported as done.
+  claim if succeeds {
+    every i, before in old @ledger.tracks { is_accounted_for(before, @ledger.tracks[i], result) }
+  }
+
   if @ledger.activity is :welding { fail :mid_seam }
 
   var reports = List<Report>()
   for index, action in @actions {
+    invariant @ledger.activity is :idle and @ledger.services() == (old @ledger).services()
+    invariant every i, before in old @ledger.tracks {
+      if i < index {
+        is_accounted_for(before, @ledger.tracks[i], reports)
+      } else {
+        @ledger.tracks[i] == before
+      }
+    }
+
     started = @ledger.start_break(index) else continue
     outcome = action()
     reports.push(@ledger.finish_break(take started, outcome))
@@ -91,3 +109,16 @@ pub fn Torch.seams_left(self) -> [Seam] { @ledger.timeline.seams[@ledger.boundar
 
 // Returns none if no service has that name.
 pub fn Torch.counter(self, service: Str) -> Counter? { @ledger.counter(service) }
+
+// Whether a service was either left alone while it could wait, or run when that was allowed, with
+// a report that matches its new counter.
+spec fn is_accounted_for(before: Track, after: Track, reports: [Report]) -> Bool {
+  if after.counter == before.counter and not before.must_be_serviced() { return true }
+
+  before.may_be_serviced() and any report in reports {
+    report.service == before.schedule.service.name and match report.outcome {
+      :done => after.counter == Counter {}
+      :failed(_) => after.counter == Counter { ..before.counter, has_failed: true }
+    }
+  }
+}
