@@ -12,3 +12,15 @@
 4. A plan is refused only if no placing of its breaks works, and the refusal names the seam that none gets past.
 5. Every second of actual arc time is counted, and a counter resets only when its own action reports success.
 6. A failed action stays due, and blocks the next seam until it succeeds.
+
+## Other rules
+- Rule 3 has one exception: a failed action is due at once, whatever its counter reads, even under a new plan or after a restart with its saved counter.
+- A seam that runs past a due time isn't interrupted. The break runs at the next boundary, even if the rest of the plan is refused, and its report shows the overrun.
+- A break that falls due exactly at a boundary runs there, even after the last seam. It moves earlier in its window only if that saves the plan.
+- A plan is placed without regard to the next one, so the first seam of the next may be refused.
+- A boundary's actions run in the order they were registered. One service never resets another's counter, so a tip change doesn't count as a cleaning.
+- If several services refuse a plan, the earliest seam is named, with the service that was registered first on a tie.
+- A tolerance may be as long as its interval, or longer. Any boundary up to the due time will then do.
+- Services need different names. Seams don't, so a refusal also gives the seam's index.
+- A service can be registered between seams of a loaded plan. If the plan doesn't suit it, the next `start_seam` is refused.
+- `register`, `load`, `run_breaks` and `start_seam` fail with `:mid_seam` while a seam is being welded.
