@@ -1,3 +1,5 @@
+import tasks
+
 // Stands for the cell's service station.
 port Station {
   run(service: Str) -> Outcome
@@ -130,4 +132,23 @@ test "there are no planned breaks once a short seam has spoiled the plan" {
     torch.finish_seam(take bead, 50s)
     expect forecast(torch) fails :refused(Refusal { seam_index: 1, .. })
   })
+}
+
+test "an action may wait, and the wait isn't arc time" {
+  began = Clock.now()
+  with_torch((edit torch) => {
+    torch.register(
+      clean,
+      () => {
+        _ = tasks.sleep(10m)
+        :done
+      },
+      Counter { arc: 100s },
+    )
+    torch.register(tip, () => Station.run("tip"))
+    expect torch.run_breaks().map(report => report.service) == ["clean"]
+    expect torch.counter("tip") == Counter {}
+  })
+
+  expect Clock.now() - began >= 10m
 }
