@@ -43,6 +43,7 @@ pub fn Schedule.new(service: Service, timeline: Timeline) -> Schedule {
 
   var stops = List<Size>()
   for boundary in reverse 0..timeline.times.size {
+    // A stop depends only on later ones, so working backward settles each in turn.
     invariant are_stops(service, timeline, stops, boundary)
     invariant every stop in stops { stop >= boundary }
 

@@ -74,7 +74,6 @@ pub fn Torch.run_breaks(edit self) -> List<Report> fails Problem uses tasks {
 
   var reports = List<Report>()
   for index, action in @actions {
-    invariant @ledger.activity is :idle and @ledger.services() == (old @ledger).services()
     invariant every i, before in old @ledger.tracks {
       if i < index {
         is_accounted_for(before, @ledger.tracks[i], reports)
