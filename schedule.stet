@@ -75,10 +75,16 @@ pub fn Schedule.next_break(self, boundary: Size, left: ArcTime) -> Placement {
 // Says why the next break is impossible, or returns none if it isn't.
 pub fn Schedule.refusal(self, boundary: Size, left: ArcTime) -> Refusal? {
   require boundary < @timeline.times.size, left <= @service.interval
+
+  spec first_due = @timeline.times[boundary].micros() + left.micros()
   claim (result is none) == (@next_break(boundary, left) is not :impossible)
+  claim if result is some(refusal) {
+    is_right_refusal(refusal, @service, @timeline, boundary, first_due)
+  }
 
   if @next_break(boundary, left) is not :impossible { return none }
 
+  proof finishes_by_best_due(@service, @timeline, boundary, first_due)
   due = @furthest_due(boundary, left)
   seam_index = @timeline.times.partition_point(time => time <= due) - 1
   Refusal {
@@ -92,14 +98,27 @@ pub fn Schedule.refusal(self, boundary: Size, left: ArcTime) -> Refusal? {
 // The latest due time that any placing of breaks can reach. Following just one placing could blame
 // a seam that another gets past.
 fn Schedule.furthest_due(self, boundary: Size, left: ArcTime) -> Duration {
+  proved require boundary < @timeline.times.size, left <= @service.interval
+
+  spec best =
+    best_due(@service, @timeline, boundary, @timeline.times[boundary].micros() + left.micros())
+  proved require best <= @timeline.total().micros()
+  claim result.micros() == best
+
   var furthest = @timeline.times[boundary] + left
 
   // The due times that some placing leads to, and that haven't passed, earliest first.
   var pending = Deque<Duration>()
   pending.push_back(furthest)
-  for time in @timeline.times[boundary..] {
+  for passed, time in @timeline.times[boundary..] {
+    invariant will_find(best, @service, @timeline, boundary + passed, pending.items(), furthest)
+    invariant every later in @timeline.times[boundary + passed..] {
+      furthest <= later + @service.interval
+    }
+
     while pending.first() is some(due) and due < time {
       decreases pending.size
+      invariant will_find(best, @service, @timeline, boundary + passed, pending.items(), furthest)
 
       _ = pending.pop_front()
     }
@@ -171,6 +190,78 @@ pub spec fn can_finish_after(service: Service, timeline: Timeline, stop: Int) ->
       stop + 1,
       timeline.times[stop].micros() + service.interval.micros(),
     )
+}
+
+// The latest that any placing of breaks, from `earliest` on, can make the service fall due. It
+// tries each boundary both with and without a break.
+pub spec fn best_due(service: Service, timeline: Timeline, earliest: Int, due: Int) -> Int {
+  decreases timeline.times.size - earliest
+  claim result >= due
+  claim if 0 <= earliest < timeline.times.size and due < timeline.times[earliest].micros() {
+    result == due
+  }
+
+  if earliest >= timeline.times.size { return due }
+  without_break = best_due(service, timeline, earliest + 1, due)
+  if not is_in_window(service, timeline, earliest, due) { return without_break }
+
+  next_due = timeline.times[earliest].micros() + service.interval.micros()
+  max(without_break, best_due(service, timeline, earliest + 1, next_due))
+}
+
+// Whether the refusal names the seam in which the best placing runs out, and says how far into it.
+// So some placing gets to that seam, and none gets past it.
+pub spec fn is_right_refusal(
+  refusal: Refusal,
+  service: Service,
+  timeline: Timeline,
+  boundary: Int,
+  due: Int,
+) -> Bool {
+  refusal.service == service
+    and boundary <= refusal.seam_index < timeline.seams.size
+    and refusal.seam == timeline.seams[refusal.seam_index]
+    and refusal.due_after < refusal.seam.planned
+    and timeline.times[refusal.seam_index].micros() + refusal.due_after.micros()
+      == best_due(service, timeline, boundary, due)
+}
+
+// The two searches agree on whether a plan can be finished.
+pub proof fn finishes_by_best_due(service: Service, timeline: Timeline, earliest: Int, due: Int) {
+  decreases timeline.times.size - earliest
+  claim can_finish(service, timeline, earliest, due)
+    == (best_due(service, timeline, earliest, due) > timeline.total().micros())
+
+  if earliest < timeline.times.size {
+    finishes_by_best_due(service, timeline, earliest + 1, due)
+    if earliest >= 0 {
+      finishes_by_best_due(
+        service,
+        timeline,
+        earliest + 1,
+        timeline.times[earliest].micros() + service.interval.micros(),
+      )
+    }
+  }
+}
+
+// Whether a search that has got to `earliest` will find `best`: it already has, or it's the best
+// that one of the pending due times leads to.
+spec fn will_find(
+  best: Int,
+  service: Service,
+  timeline: Timeline,
+  earliest: Int,
+  pending: [Duration],
+  furthest: Duration,
+) -> Bool {
+  pending.is_sorted()
+    and furthest.micros() <= best
+    and (every due in pending {
+      due <= furthest and best_due(service, timeline, earliest, due.micros()) <= best
+    })
+    and (furthest.micros() == best
+      or any due in pending { best_due(service, timeline, earliest, due.micros()) == best })
 }
 
 // Whether the list is last first, has only boundaries that can take a break, and has all of those

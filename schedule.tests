@@ -49,8 +49,26 @@ expect explanation(schedule_of(100, 10, [80, 40]))
 expect explanation(schedule_of(100, 500, [10, 101]))
   == `seam "seam" (index 1) takes 101s, but "clean" is due every 100s`
 
+// A seam that's exactly as long as the interval isn't too long in itself.
+expect explanation(schedule_of(100, 10, [50, 100]))
+  == `"clean" falls due 50s into seam "seam" (index 1), and may be at most 10s early`
+
 test "a refusal doesn't blame a seam that an earlier break gets past" {
   expect schedule_of(100, 30, [70, 20, 50, 60, 200]).refusal(0, 100s)?.seam_index == 4
+}
+
+test "a refusal partway through a plan has its seam's own name and time" {
+  seams = [
+    Seam { name: "root", planned: 80s },
+    Seam { name: "fill", planned: 15s },
+    Seam { name: "cap", planned: 60s },
+  ]
+  service = Service { name: "clean", interval: 100s, tolerance: 30s }
+  schedule = Schedule.new(service, Timeline.of(seams) else panic("the seams are short"))
+  expect schedule.refusal(1, 50.5s)
+    == Refusal { service, seam_index: 2, seam: seams[2], due_after: 35.5s }
+  expect schedule.refusal(2, 31s)
+    == Refusal { service, seam_index: 2, seam: seams[2], due_after: 31s }
 }
 
 // What a search of every placing finds. `welded` is the most seams that any placing gets through.
