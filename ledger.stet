@@ -1,6 +1,6 @@
 // One torch's arc counters and its place in the plan. It decides what may happen next, and runs
 // nothing itself.
-import ./schedule { Placement, Refusal, Schedule, Service, can_finish }
+import ./schedule { Placement, Refusal, Schedule, Service, best_due, can_finish, is_right_refusal }
 import ./timeline { ArcTime, Seam, Timeline }
 
 // `arc` is the arc time since a service last succeeded, and `has_failed` says whether its latest
@@ -74,14 +74,32 @@ fn Track.is_due(self, boundary: Size) -> Bool {
   @left() == 0s or @next_break(boundary) == :at(boundary)
 }
 
-// Of the services' refusals, returns the one that names the earliest seam.
+// Of the services' refusals, returns the first one that names the earliest seam.
 fn first_refusal(tracks: [Track], boundary: Size) -> Refusal? {
   proved require every track in tracks { boundary < track.schedule.timeline.times.size }
+  proved require every track in tracks { track.schedule.timeline == tracks[0].schedule.timeline }
   claim (result is none)
     == every track in tracks { track.can_weld(track.schedule.timeline, boundary) }
+  claim if result is some(refusal) {
+    is_first_refusal(refusal, tracks, tracks[0].schedule.timeline, boundary)
+  }
 
-  refusals = tracks.filter_map(track => track.schedule.refusal(boundary, track.left()))
-  refusals.min_by(refusal => refusal.seam_index)
+  var first: Refusal? = none
+  for index, track in tracks {
+    invariant match first {
+      none => every earlier in tracks[..index] {
+        earlier.can_weld(tracks[0].schedule.timeline, boundary)
+      }
+      some(refusal) => index > 0
+        and is_first_refusal(refusal, tracks[..index], tracks[0].schedule.timeline, boundary)
+    }
+
+    refusal = track.schedule.refusal(boundary, track.left()) else continue
+    if first is some(best) and best.seam_index <= refusal.seam_index { continue }
+    first = refusal
+  }
+
+  first
 }
 
 pub type Activity = idle | welding | servicing
@@ -126,6 +144,7 @@ pub fn Ledger.load(edit self, seams: [Seam]) fails Problem {
     == (old @activity is :idle
       and Timeline.of(seams) is some(timeline)
       and every track in old @tracks { track.can_weld(timeline, 0) })
+  claim if fails problem { (old self).explains_load(problem, seams) }
 
   if @activity is :welding { fail :mid_seam }
   timeline = Timeline.of(seams) else fail :plan_too_long
@@ -170,6 +189,8 @@ pub fn Ledger.start_seam(edit self) -> Bead fails Problem {
   claim if fails :refused(_) {
     any track in @tracks { not track.can_weld(@timeline, @boundary) }
   }
+
+  claim if fails :refused(refusal) { is_first_refusal(refusal, @tracks, @timeline, @boundary) }
 
   claim if succeeds {
     every track in @tracks { track.can_weld(@timeline, @boundary) }
@@ -267,14 +288,58 @@ pub spec fn Track.may_be_serviced(self) -> Bool {
   @counter.has_failed or @schedule.service.interval - @counter.arc <= @schedule.service.tolerance
 }
 
+// When the service falls due on the plan's clock, for a torch that's at this boundary.
+spec fn Track.due(self, timeline: Timeline, boundary: Int) -> Int {
+  now = timeline.times.get(boundary) else 0s
+  left = if @must_be_serviced() { 0s } else { @schedule.service.interval - @counter.arc }
+  now.micros() + left.micros()
+}
+
 // Whether some placing of this service's breaks gets from the boundary to the end of the plan.
 spec fn Track.can_weld(self, timeline: Timeline, boundary: Int) -> Bool {
-  left = if @must_be_serviced() { 0s } else { @schedule.service.interval - @counter.arc }
+  claim if result {
+    every goal in 0..timeline.times.size { @can_get_to(timeline, boundary, goal) }
+  } by {
+    schedule.finishes_by_best_due(@schedule.service, timeline, boundary, @due(timeline, boundary))
+  }
+
   0 <= boundary < timeline.times.size
-    and can_finish(
-      @schedule.service,
-      timeline,
-      boundary,
-      timeline.times[boundary].micros() + left.micros(),
-    )
+    and can_finish(@schedule.service, timeline, boundary, @due(timeline, boundary))
+}
+
+// The same, but only as far as the boundary `goal`.
+spec fn Track.can_get_to(self, timeline: Timeline, boundary: Int, goal: Int) -> Bool {
+  0 <= goal < timeline.times.size
+    and best_due(@schedule.service, timeline, boundary, @due(timeline, boundary))
+      >= timeline.times[goal].micros()
+}
+
+// Whether the refusal is right for its service, every service can get as far as its seam, and
+// those that were registered earlier can get past it.
+pub spec fn is_first_refusal(
+  refusal: Refusal,
+  tracks: [Track],
+  timeline: Timeline,
+  boundary: Int,
+) -> Bool {
+  (every track in tracks { track.can_get_to(timeline, boundary, refusal.seam_index) })
+    and any index, track in tracks {
+      is_right_refusal(
+        refusal,
+        track.schedule.service,
+        timeline,
+        boundary,
+        track.due(timeline, boundary),
+      )
+        and every earlier in 0..index {
+          tracks[earlier].can_get_to(timeline, boundary, refusal.seam_index + 1)
+        }
+    }
+}
+
+// Whether the problem is the right reason to turn down this plan.
+pub spec fn Ledger.explains_load(self, problem: Problem, seams: [Seam]) -> Bool {
+  if @activity is :welding { return problem is :mid_seam }
+  timeline = Timeline.of(seams) else return problem is :plan_too_long
+  problem is :refused(refusal) and is_first_refusal(refusal, @tracks, timeline, 0)
 }

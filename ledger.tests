@@ -45,6 +45,16 @@ test "a refused plan names its earliest bad seam, and leaves the old plan loaded
   expect ledger == before
 }
 
+test "of the services that refuse the same seam, the first to be registered is named" {
+  (first, second) = each((clean, tip), (tip, clean))
+  var ledger = ledger_with([first, second], [])
+  expect ledger.load(seams_of([10, 200])) fails :refused(Refusal {
+    service: first,
+    seam_index: 1,
+    ..,
+  })
+}
+
 test "a seam that runs short can leave the next break too early, which refuses the plan" {
   var ledger = ledger_with([clean], [80, 60])
   ledger.weld(50s)

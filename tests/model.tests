@@ -1,6 +1,6 @@
 // Drives a torch through its public calls, and compares each answer with a slow model that's
 // written from SPEC.md and NOTES.md. The model counts whole seconds, and tries every placing.
-import torchbreaks { Counter, Outcome, Problem, Report, Seam, Service, Torch, with_torch }
+import torchbreaks { Counter, Outcome, Problem, Refusal, Report, Seam, Service, Torch, with_torch }
 
 port Station {
   run(index: Int) -> Outcome
@@ -48,11 +48,42 @@ fn ModelService.needs_break(self, seams: [Length]) -> Bool {
     or (@reach(seams) == seams.size and @reach_without_break(seams) < seams.size)
 }
 
-// The first seam that some service can't get past.
-fn Model.bad_seam(self) -> Int? {
+// The most time that any placing leaves after these seams and the boundary that follows them.
+fn ModelService.most_left(self, seams: [Length]) -> Int? {
+  var options = List<ModelService>()
+  if not @has_failed { options.push(self) }
+  if @may_break() { options.push(@serviced()) }
+  options
+    .filter_map(option => {
+      seam = seams.first() else return option.interval - option.arc
+      if option.arc + seam > option.interval { return none }
+      ModelService { ..option, arc: option.arc + seam }.most_left(seams[1..])
+    })
+    .max()
+}
+
+fn ModelService.real(self, index: Int) -> Service {
+  Service { name: "{index}", interval: @interval * 1s, tolerance: @tolerance * 1s }
+}
+
+fn Model.seams(self) -> List<Seam> {
+  List.filled_by(@plan.size, index => Seam { name: "seam {index}", planned: @plan[index] * 1s })
+}
+
+// Names the first seam that some service can't get past, and the first such service.
+fn Model.refusal(self) -> Refusal? {
   left = @plan[@welded..]
   reach = try @services.map(service => service.reach(left)).min()
-  if reach < left.size { @welded + reach } else { none }
+  if reach == left.size { return none }
+
+  index = try @services.find_where(service => service.reach(left) == reach)
+  most_left = @services[index].most_left(left[..reach]) else panic("some placing gets this far")
+  Refusal {
+    service: @services[index].real(index),
+    seam_index: @welded + reach,
+    seam: @seams()[@welded + reach],
+    due_after: most_left * 1s,
+  }
 }
 
 fn Model.due_services(self) -> List<Int> {
@@ -69,19 +100,17 @@ fn register(
   arc: Seconds,
 ) {
   index = model.services.size
-  service = Service { name: "{index}", interval: interval * 1s, tolerance: tolerance * 1s }
-  torch.register(service, () => Station.run(index), Counter { arc: arc * 1s })
-  model.services.push(ModelService { interval, tolerance, arc, has_failed: false })
+  service = ModelService { interval, tolerance, arc, has_failed: false }
+  torch.register(service.real(index), () => Station.run(index), Counter { arc: arc * 1s })
+  model.services.push(service)
 }
 
 fn load(edit torch: Torch, edit model: Model, plan: Plan) {
-  seams = plan.map(length => Seam { name: "seam", planned: length * 1s })
   loaded = Model { ..model, plan, welded: 0 }
-  if loaded.bad_seam() is some(bad) {
-    expect problem_of(() => torch.load(seams)) is some(:refused(refusal))
-      and refusal.seam_index == bad
+  if loaded.refusal() is some(refusal) {
+    expect problem_of(() => torch.load(loaded.seams())) == :refused(refusal)
   } else {
-    torch.load(seams)
+    torch.load(loaded.seams())
     model = loaded
   }
 }
@@ -120,8 +149,8 @@ fn weld(edit torch: Torch, edit model: Model, actual: Seconds?) {
   problem = problem_of(() => weld_for(edit torch, seconds))
   if model.services.find_where(service => service.has_failed) is some(index) {
     expect problem == :break_failed("{index}")
-  } else if model.bad_seam() is some(bad) {
-    expect problem is some(:refused(refusal)) and refusal.seam_index == bad
+  } else if model.refusal() is some(refusal) {
+    expect problem == :refused(refusal)
   } else if model.due_services().first() is some(index) {
     expect problem == :break_due("{index}")
   } else {
@@ -165,7 +194,7 @@ test "a torch agrees with the model" (plan: Plan, tolerance: Seconds, steps: Lis
         }
       }
 
-      expect torch.seams_left().size == model.plan.size - model.welded
+      expect torch.seams_left() == model.seams()[model.welded..]
       for index, service in model.services {
         expect torch.counter("{index}")
           == Counter { arc: service.arc * 1s, has_failed: service.has_failed }
