@@ -1,6 +1,8 @@
 // One torch's arc counters and its place in the plan. It decides what may happen next, and runs
 // nothing itself.
-import ./schedule { Placement, Refusal, Schedule, Service, best_due, can_finish, is_right_refusal }
+import ./schedule {
+  Placement, Refusal, Schedule, Service, best_due, can_finish, is_last_chance, is_right_refusal,
+}
 import ./timeline { ArcTime, Seam, Timeline }
 
 // `arc` is the arc time since a service last succeeded, and `has_failed` says whether its latest
@@ -71,6 +73,8 @@ fn Track.next_break(self, boundary: Size) -> Placement { @schedule.next_break(bo
 
 // A service that has no time left is due even if the plan is refused.
 fn Track.is_due(self, boundary: Size) -> Bool {
+  claim result == @needs_break(@schedule.timeline, boundary)
+
   @left() == 0s or @next_break(boundary) == :at(boundary)
 }
 
@@ -190,7 +194,8 @@ pub fn Ledger.start_seam(edit self) -> Bead fails Problem {
     any track in @tracks { not track.can_weld(@timeline, @boundary) }
   }
 
-  claim if fails :refused(refusal) { is_first_refusal(refusal, @tracks, @timeline, @boundary) }
+  claim succeeds == (old self).is_ready()
+  claim if fails problem { @explains_start(problem) }
 
   claim if succeeds {
     every track in @tracks { track.can_weld(@timeline, @boundary) }
@@ -244,6 +249,7 @@ pub fn Ledger.start_break(edit self, track_index: Size) -> Break? {
   }
 
   claim if @tracks[track_index].must_be_serviced() { result is not none }
+  claim (result is not none) == @tracks[track_index].needs_break(@timeline, @boundary)
 
   if not @tracks[track_index].is_due(@boundary) { return none }
   @activity = :servicing
@@ -314,6 +320,26 @@ spec fn Track.can_get_to(self, timeline: Timeline, boundary: Int, goal: Int) -> 
       >= timeline.times[goal].micros()
 }
 
+// A break is put off for as long as the plan can still be finished.
+pub spec fn Track.needs_break(self, timeline: Timeline, boundary: Int) -> Bool {
+  @must_be_serviced()
+    or is_last_chance(@schedule.service, timeline, boundary, @due(timeline, boundary))
+}
+
+// Whether every service has some placing of its breaks that finishes the plan.
+pub spec fn Ledger.plan_works(self) -> Bool {
+  every track in @tracks { track.can_weld(@timeline, @boundary) }
+}
+
+pub spec fn Ledger.has_break_due(self) -> Bool {
+  any track in @tracks { track.needs_break(@timeline, @boundary) }
+}
+
+// Whether nothing stands in the way of the next seam.
+pub spec fn Ledger.is_ready(self) -> Bool {
+  @activity is :idle and @boundary < @timeline.seams.size and @plan_works() and not @has_break_due()
+}
+
 // Whether the refusal is right for its service, every service can get as far as its seam, and
 // those that were registered earlier can get past it.
 pub spec fn is_first_refusal(
@@ -342,4 +368,20 @@ pub spec fn Ledger.explains_load(self, problem: Problem, seams: [Seam]) -> Bool 
   if @activity is :welding { return problem is :mid_seam }
   timeline = Timeline.of(seams) else return problem is :plan_too_long
   problem is :refused(refusal) and is_first_refusal(refusal, @tracks, timeline, 0)
+}
+
+// Whether the problem is a true reason not to start the next seam.
+pub spec fn Ledger.explains_start(self, problem: Problem) -> Bool {
+  match problem {
+    :mid_seam => @activity is :welding
+    :no_seam_left => @boundary == @timeline.seams.size
+    :refused(refusal) => is_first_refusal(refusal, @tracks, @timeline, @boundary)
+    :break_failed(name) => any track in @tracks {
+      track.schedule.service.name == name and track.counter.has_failed
+    }
+    :break_due(name) => any track in @tracks {
+      track.schedule.service.name == name and track.needs_break(@timeline, @boundary)
+    }
+    :duplicate_service(_) | :plan_too_long => false
+  }
 }

@@ -67,6 +67,7 @@ pub fn Schedule.next_break(self, boundary: Size, left: ArcTime) -> Placement {
     boundary <= stop < @timeline.times.size
       and is_in_window(@service, @timeline, stop, due)
       and can_finish_after(@service, @timeline, stop)
+      and is_last_chance(@service, @timeline, stop, due)
   }
 
   place(@service, @timeline, @stops, boundary, @timeline.times[boundary] + left)
@@ -148,6 +149,7 @@ fn place(
     earliest <= stop < timeline.times.size
       and is_in_window(service, timeline, stop, due.micros())
       and can_finish_after(service, timeline, stop)
+      and is_last_chance(service, timeline, stop, due.micros())
   }
 
   if due > timeline.total() { return :unneeded }
@@ -190,6 +192,12 @@ pub spec fn can_finish_after(service: Service, timeline: Timeline, stop: Int) ->
       stop + 1,
       timeline.times[stop].micros() + service.interval.micros(),
     )
+}
+
+// Whether the plan can be finished with a break at this boundary, and not without one.
+pub spec fn is_last_chance(service: Service, timeline: Timeline, boundary: Int, due: Int) -> Bool {
+  can_finish(service, timeline, boundary, due)
+    and not can_finish(service, timeline, boundary + 1, due)
 }
 
 // The latest that any placing of breaks, from `earliest` on, can make the service fall due. It
