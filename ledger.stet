@@ -119,12 +119,21 @@ pub type Ledger {
   claim if @activity is :welding { @boundary < @timeline.seams.size }
   claim every track in @tracks { track.schedule.timeline == @timeline }
 
+  // A name in a report or a problem means just one service.
+  claim every index, track in @tracks {
+    every earlier in 0..index {
+      @tracks[earlier].schedule.service.name != track.schedule.service.name
+    }
+  }
+
 pub fn Ledger.new() -> Ledger {
   Ledger { tracks: [], timeline: Timeline.empty(), boundary: 0, activity: :idle }
 }
 
 pub fn Ledger.register(edit self, service: Service, counter: Counter) fails Problem {
   proved require @activity is not :servicing
+  claim succeeds == (old @activity is :idle and not (old self).has_service(service.name))
+  claim @timeline == old @timeline and @boundary == old @boundary and @activity == old @activity
   claim if fails { self == old self }
   claim if succeeds {
     @services() == (old self).services() + [service]
@@ -144,10 +153,7 @@ pub fn Ledger.load(edit self, seams: [Seam]) fails Problem {
   proved require @activity is not :servicing
   claim @services() == (old self).services() and @counters() == (old self).counters()
   claim if succeeds { @timeline.seams == seams and @boundary == 0 } else { self == old self }
-  claim succeeds
-    == (old @activity is :idle
-      and Timeline.of(seams) is some(timeline)
-      and every track in old @tracks { track.can_weld(timeline, 0) })
+  claim succeeds == (old self).can_load(seams)
   claim if fails problem { (old self).explains_load(problem, seams) }
 
   if @activity is :welding { fail :mid_seam }
@@ -285,6 +291,10 @@ pub fn Ledger.finish_break(edit self, take started: Break, take outcome: Outcome
 pub spec fn Ledger.services(self) -> [Service] { @tracks.map(track => track.schedule.service) }
 pub spec fn Ledger.counters(self) -> [Counter] { @tracks.map(track => track.counter) }
 
+pub spec fn Ledger.has_service(self, name: Str) -> Bool {
+  any track in @tracks { track.schedule.service.name == name }
+}
+
 pub spec fn Track.must_be_serviced(self) -> Bool {
   @counter.has_failed or @counter.arc >= @schedule.service.interval
 }
@@ -361,6 +371,13 @@ pub spec fn is_first_refusal(
           tracks[earlier].can_get_to(timeline, boundary, refusal.seam_index + 1)
         }
     }
+}
+
+// Whether the torch is between seams, and every service has some placing that finishes this plan.
+pub spec fn Ledger.can_load(self, seams: [Seam]) -> Bool {
+  @activity is :idle
+    and Timeline.of(seams) is some(timeline)
+    and every track in @tracks { track.can_weld(timeline, 0) }
 }
 
 // Whether the problem is the right reason to turn down this plan.

@@ -28,6 +28,11 @@ pub unique type Torch { ledger: Ledger, actions: List<Action> }
   claim @actions.size == @ledger.tracks.size
   claim @ledger.activity is not :servicing
 
+  // A service keeps its settings and its action. This covers any method that's added later.
+  claim every pub method except [register] {
+    @ledger.services() == (old @ledger).services() and identical(@actions, old @actions)
+  }
+
 // Calls `work` with a torch that has no services and an empty plan. The actions that it registers
 // last until it returns.
 pub fn with_torch<R: Owned, E>(work: scope fn(edit Torch) -> R fails E) -> R fails E {
@@ -38,7 +43,13 @@ pub fn with_torch<R: Owned, E>(work: scope fn(edit Torch) -> R fails E) -> R fai
 }
 
 // For a program that has several torches, and calls `runs.keeping` itself.
-pub fn Torch.new() -> Torch { Torch { ledger: Ledger.new(), actions: [] } }
+pub fn Torch.new() -> Torch {
+  claim result.ledger.tracks.is_empty()
+    and result.seams_left().is_empty()
+    and not result.is_welding()
+
+  Torch { ledger: Ledger.new(), actions: [] }
+}
 
 // Adds a service. To carry on after a restart, pass the counter that was saved for it.
 pub fn Torch.register(
@@ -47,12 +58,40 @@ pub fn Torch.register(
   take action: Action,
   counter: Counter = Counter {},
 ) fails Problem {
+  claim fails == ((old self).is_welding() or (old @ledger).has_service(service.name))
+  claim if fails problem {
+    if @is_welding() { problem is :mid_seam } else { problem == :duplicate_service(service.name) }
+  }
+
+  claim if fails { identical(self, old self) }
+  claim @seams_left() == (old self).seams_left()
+    and @ledger.boundary == old @ledger.boundary
+    and @is_welding() == (old self).is_welding()
+  claim if succeeds {
+    @ledger.services() == (old @ledger).services() + [service]
+      and @ledger.counters() == (old @ledger).counters() + [counter]
+      and identical(@actions, old @actions + [old action])
+  }
+
   @ledger.register(service, counter)
   @actions.push(action)
 }
 
 // Replaces what's left of the plan, and keeps the counters. If it fails, nothing changes.
-pub fn Torch.load(edit self, seams: [Seam]) fails Problem { @ledger.load(seams) }
+pub fn Torch.load(edit self, seams: [Seam]) fails Problem {
+  claim succeeds == (old @ledger).can_load(seams)
+  claim if fails problem {
+    @ledger == old @ledger and @ledger.explains_load(problem, seams)
+  }
+
+  claim if succeeds {
+    @seams_left() == seams and @ledger.boundary == 0 and @ledger.plan_works() and not @is_welding()
+  }
+
+  claim @ledger.counters() == (old @ledger).counters()
+
+  @ledger.load(seams)
+}
 
 // The breaks to come, in order, if each seam takes its planned time and each action succeeds. It
 // fails if the actual arc times have left no way to weld the rest of the plan.
@@ -62,8 +101,10 @@ pub fn Torch.planned_breaks(self) -> List<PlannedBreak> fails Problem { @ledger.
 // Call it before each seam and after the last. Calling it again retries those that failed.
 pub fn Torch.run_breaks(edit self) -> List<Report> fails Problem uses tasks {
   claim fails == (old self).is_welding()
-  claim if fails { @ledger == old @ledger }
+  claim if fails problem { problem is :mid_seam and @ledger == old @ledger }
   claim @ledger.services() == (old @ledger).services()
+  claim @ledger.timeline == old @ledger.timeline and @ledger.boundary == old @ledger.boundary
+  claim @is_welding() == (old self).is_welding()
 
   // A counter changes only by a reset, when its own service is reported as done.
   claim if succeeds {
@@ -92,11 +133,36 @@ pub fn Torch.run_breaks(edit self) -> List<Report> fails Problem uses tasks {
 
 // Starts the next seam, unless a break is due or has failed, or the actual arc times have left no
 // way to weld the rest of the plan.
-pub fn Torch.start_seam(edit self) -> Bead fails Problem { @ledger.start_seam() }
+pub fn Torch.start_seam(edit self) -> Bead fails Problem {
+  claim succeeds == (old @ledger).is_ready()
+  claim if fails problem { @ledger == old @ledger and @ledger.explains_start(problem) }
+  claim if succeeds { @is_welding() and result.seam == @seams_left()[0] }
+  claim @ledger.tracks == old @ledger.tracks
+    and @ledger.timeline == old @ledger.timeline
+    and @ledger.boundary == old @ledger.boundary
+
+  // No seam starts after a failed action, or if it's planned to outlast a service's interval.
+  claim if succeeds {
+    every track in @ledger.tracks {
+      not track.counter.has_failed
+        and track.counter.arc.micros() + result.seam.planned.micros()
+          <= track.schedule.service.interval.micros()
+    }
+  }
+
+  @ledger.start_seam()
+}
 
 // Ends the seam that this torch started, and adds its arc time to every counter.
 pub fn Torch.finish_seam(edit self, take bead: Bead, actual: ArcTime) {
   require @is_welding()
+  claim not @is_welding()
+    and @ledger.timeline == old @ledger.timeline
+    and @ledger.boundary == old @ledger.boundary + 1
+  claim @seams_left() == (old self).seams_left()[1..]
+  claim every i, before in old @ledger.tracks {
+    @ledger.tracks[i].counter == Counter { ..before.counter, arc: before.counter.arc + actual }
+  }
 
   @ledger.finish_seam(take bead, actual)
 }
@@ -107,7 +173,14 @@ pub fn Torch.is_welding(self) -> Bool { @ledger.activity is :welding }
 pub fn Torch.seams_left(self) -> [Seam] { @ledger.timeline.seams[@ledger.boundary..] }
 
 // Returns none if no service has that name.
-pub fn Torch.counter(self, service: Str) -> Counter? { @ledger.counter(service) }
+pub fn Torch.counter(self, service: Str) -> Counter? {
+  claim (result is not none) == @ledger.has_service(service)
+  claim every track in @ledger.tracks {
+    if track.schedule.service.name == service { result == track.counter }
+  }
+
+  @ledger.counter(service)
+}
 
 // Whether a service was either left alone while it could wait, or run when that was allowed, with
 // a report that matches its new counter.

@@ -152,3 +152,14 @@ test "an action may wait, and the wait isn't arc time" {
 
   expect Clock.now() - began >= 10m
 }
+
+test "a seam's actual time is counted exactly, however short or long it is" {
+  actual = each(0s, 1us, 42.5s, 10m + 1us, 1000h)
+  with_torch((edit torch) => {
+    torch.register(clean, () => Station.run("clean"), Counter { arc: 1.25s })
+    torch.load([Seam { name: "root", planned: 40s }])
+    bead = torch.start_seam()
+    torch.finish_seam(take bead, actual)
+    expect torch.counter("clean") == Counter { arc: 1.25s + actual }
+  })
+}
