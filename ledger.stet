@@ -273,6 +273,7 @@ pub fn Ledger.finish_break(edit self, take started: Break, take outcome: Outcome
   claim @tracks[index].counter
     == if old outcome is :done { Counter {} } else { Counter { ..before, has_failed: true } }
   claim result.outcome == old outcome and result.service == @tracks[index].schedule.service.name
+  claim result.boundary == @boundary and result.arc == before.arc
 
   Break { track_index } = take started
   edit track = @tracks[track_index]
@@ -339,6 +340,10 @@ pub spec fn Track.needs_break(self, timeline: Timeline, boundary: Int) -> Bool {
 // Whether every service has some placing of its breaks that finishes the plan.
 pub spec fn Ledger.plan_works(self) -> Bool {
   every track in @tracks { track.can_weld(@timeline, @boundary) }
+}
+
+pub spec fn Ledger.needs_break(self, index: Int) -> Bool {
+  0 <= index < @tracks.size and @tracks[index].needs_break(@timeline, @boundary)
 }
 
 pub spec fn Ledger.has_break_due(self) -> Bool {

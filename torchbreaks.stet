@@ -28,10 +28,20 @@ pub unique type Torch { ledger: Ledger, actions: List<Action> }
   claim @actions.size == @ledger.tracks.size
   claim @ledger.activity is not :servicing
 
-  // A service keeps its settings and its action. This covers any method that's added later.
+  // These cover any method that's added later. A service keeps its settings and its action.
   claim every pub method except [register] {
     @ledger.services() == (old @ledger).services() and identical(@actions, old @actions)
   }
+
+  // Only a break can take time off a counter, or clear a failure.
+  claim every pub method except [run_breaks] {
+    every i, before in old @ledger.tracks {
+      @ledger.tracks[i].counter.arc >= before.counter.arc
+        and @ledger.tracks[i].counter.has_failed == before.counter.has_failed
+    }
+  }
+
+claim never uses run_action except [Torch.run_breaks]
 
 // Calls `work` with a torch that has no services and an empty plan. The actions that it registers
 // last until it returns.
@@ -111,10 +121,35 @@ pub fn Torch.run_breaks(edit self) -> List<Report> fails Problem uses tasks {
     every i, before in old @ledger.tracks { is_accounted_for(before, @ledger.tracks[i], result) }
   }
 
+  // The actions that are due run once each, in order, and never during a seam.
+  claim before run_action<Outcome>(_, index) {
+    not (old self).is_welding()
+      and (old @ledger).needs_break(index)
+      and every run_action<Outcome>(_, earlier) returned _ { earlier < index }
+  }
+
+  // What an action itself returned decides its counter and its report.
+  claim if succeeds {
+    every index, before in old @ledger.tracks {
+      if (old @ledger).needs_break(index) {
+        is_recorded(index, old @ledger, @ledger, result)
+      } else {
+        @ledger.tracks[index] == before
+      }
+    }
+  }
+
+  claim if succeeds {
+    result.map(report => report.service)
+      == (old @ledger).tracks
+        .filter(track => track.needs_break(@ledger.timeline, @ledger.boundary))
+        .map(track => track.schedule.service.name)
+  }
+
   if @ledger.activity is :welding { fail :mid_seam }
 
   var reports = List<Report>()
-  for index, action in @actions {
+  for index in 0..@actions.size {
     invariant every i, before in old @ledger.tracks {
       if i < index {
         is_accounted_for(before, @ledger.tracks[i], reports)
@@ -123,12 +158,34 @@ pub fn Torch.run_breaks(edit self) -> List<Report> fails Problem uses tasks {
       }
     }
 
+    invariant every run_action<Outcome>(_, earlier) returned _ { earlier < index }
+    invariant every i, before in old @ledger.tracks {
+      if i < index and (old @ledger).needs_break(i) {
+        is_recorded(i, old @ledger, @ledger, reports)
+      } else {
+        @ledger.tracks[i] == before
+      }
+    }
+
+    invariant reports.map(report => report.service)
+      == (old @ledger).tracks[..index]
+        .filter(track => track.needs_break(@ledger.timeline, @ledger.boundary))
+        .map(track => track.schedule.service.name)
+
     started = @ledger.start_break(index) else continue
-    outcome = action()
+    outcome = run_action(@actions, index)
     reports.push(@ledger.finish_break(take started, outcome))
   }
 
   reports
+}
+
+// A claim can't name the calls of a stored function, so it names this function's. It's generic so
+// that it has no way to make up or alter an outcome.
+fn run_action<R: Owned>(actions: [later fn() -> R], index: Size) -> R uses tasks {
+  proved require index < actions.size
+
+  actions[index]()
 }
 
 // Starts the next seam, unless a break is due or has failed, or the actual arc times have left no
@@ -193,4 +250,22 @@ spec fn is_accounted_for(before: Track, after: Track, reports: [Report]) -> Bool
       :failed(_) => after.counter == Counter { ..before.counter, has_failed: true }
     }
   }
+}
+
+// Whether this service's action ran, and both its new counter and a report match what it returned.
+spec fn is_recorded(index: Int, before: Ledger, after: Ledger, reports: [Report]) -> Bool {
+  0 <= index < before.tracks.size
+    and index < after.tracks.size
+    and any run_action<Outcome>(_, ran) returned outcome {
+      counter = before.tracks[index].counter
+      ran == index
+        and after.tracks[index].counter
+          == (if outcome is :done { Counter {} } else { Counter { ..counter, has_failed: true } })
+        and reports.has(Report {
+          service: before.tracks[index].schedule.service.name,
+          boundary: before.boundary,
+          arc: counter.arc,
+          outcome,
+        })
+    }
 }

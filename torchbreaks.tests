@@ -163,3 +163,16 @@ test "a seam's actual time is counted exactly, however short or long it is" {
     expect torch.counter("clean") == Counter { arc: 1.25s + actual }
   })
 }
+
+test "a failure is a failure whatever its reason says" {
+  reason = each("", " ", "done")
+  Station.run.answer_next(:failed(reason))
+  with_torch((edit torch) => {
+    torch.register(clean, () => Station.run("clean"), Counter { arc: 100s })
+    torch.load([Seam { name: "tack", planned: 1s }])
+    expect torch.run_breaks()
+      == [Report { service: "clean", boundary: 0, arc: 100s, outcome: :failed(reason) }]
+    expect torch.counter("clean") == Counter { arc: 100s, has_failed: true }
+    expect weld_as_planned(edit torch) fails :break_failed("clean")
+  })
+}
