@@ -2,6 +2,7 @@
 // nothing itself.
 import ./schedule {
   Placement, Refusal, Schedule, Service, best_due, can_finish, is_last_chance, is_right_refusal,
+  last_chances,
 }
 import ./timeline { ArcTime, Seam, Timeline }
 
@@ -170,17 +171,30 @@ pub fn Ledger.load(edit self, seams: [Seam]) fails Problem {
 }
 
 pub fn Ledger.planned_breaks(self) -> List<PlannedBreak> fails Problem {
+  claim succeeds == @plan_works()
+  claim if fails problem {
+    problem is :refused(refusal) and is_first_refusal(refusal, @tracks, @timeline, @boundary)
+  }
+
+  claim if succeeds { @are_planned_breaks(result) }
+
   if first_refusal(@tracks, @boundary) is some(refusal) { fail :refused(refusal) }
 
   var breaks = List<PlannedBreak>()
-  for track in @tracks {
-    service = track.schedule.service
-    var next = track.next_break(@boundary)
-    for boundary in @boundary..@timeline.times.size {
-      if next != :at(boundary) { continue }
-      breaks.push(PlannedBreak { service: service.name, boundary })
-      next = track.schedule.next_break(boundary, service.interval)
+  for index, track in @tracks {
+    invariant every planned in breaks { @is_planned(planned) and @rank(planned.service) < index }
+    invariant every i in 0..index { @lists_all_of(@tracks[i], breaks) }
+    invariant every j in 0..breaks.size {
+      every i in 0..j {
+        @rank(breaks[i].service) < @rank(breaks[j].service)
+          or (breaks[i].service == breaks[j].service and breaks[i].boundary < breaks[j].boundary)
+      }
     }
+
+    service = track.schedule.service.name
+    prove @rank(service) == index
+    boundaries = track.schedule.breaks(@boundary, track.left())
+    breaks.append(boundaries.map(boundary => PlannedBreak { service, boundary }))
   }
 
   // The sort is stable, so a boundary's breaks stay in the order that they'll run in.
@@ -406,4 +420,41 @@ pub spec fn Ledger.explains_start(self, problem: Problem) -> Bool {
     }
     :duplicate_service(_) | :plan_too_long => false
   }
+}
+
+// The boundaries of this service's breaks to come, if all goes as planned.
+pub spec fn Ledger.breaks_of(self, track: Track) -> [Int] {
+  last_chances(track.schedule.service, @timeline, @boundary, track.due(@timeline, @boundary))
+}
+
+pub spec fn Ledger.is_planned(self, planned: PlannedBreak) -> Bool {
+  any track in @tracks {
+    track.schedule.service.name == planned.service and @breaks_of(track).has(planned.boundary)
+  }
+}
+
+spec fn Ledger.lists_all_of(self, track: Track, breaks: [PlannedBreak]) -> Bool {
+  every boundary in @breaks_of(track) {
+    any planned in breaks {
+      planned.service == track.schedule.service.name and planned.boundary == boundary
+    }
+  }
+}
+
+// How many services were registered before this one.
+spec fn Ledger.rank(self, name: Str) -> Int {
+  @tracks.find_where(track => track.schedule.service.name == name) else @tracks.size
+}
+
+// Whether the list has each break to come once, in the order that they'll run in, and no others.
+pub spec fn Ledger.are_planned_breaks(self, breaks: [PlannedBreak]) -> Bool {
+  (every planned in breaks { @is_planned(planned) })
+    and (every track in @tracks { @lists_all_of(track, breaks) })
+    and every j in 0..breaks.size {
+      every i in 0..j {
+        breaks[i].boundary < breaks[j].boundary
+          or (breaks[i].boundary == breaks[j].boundary
+            and @rank(breaks[i].service) < @rank(breaks[j].service))
+      }
+    }
 }

@@ -73,6 +73,34 @@ pub fn Schedule.next_break(self, boundary: Size, left: ArcTime) -> Placement {
   place(@service, @timeline, @stops, boundary, @timeline.times[boundary] + left)
 }
 
+// The boundaries of all the breaks to come, if each seam takes its planned time.
+pub fn Schedule.breaks(self, boundary: Size, left: ArcTime) -> List<Size> {
+  require boundary < @timeline.times.size
+
+  spec first_due = @timeline.times[boundary].micros() + left.micros()
+  proved require can_finish(@service, @timeline, boundary, first_due)
+  spec all = last_chances(@service, @timeline, boundary, first_due)
+  claim result == all
+
+  var breaks = List<Size>(), next = @next_break(boundary, left)
+  spec var due = first_due
+  for at in boundary..@timeline.times.size {
+    invariant breaks + last_chances(@service, @timeline, at, due) == all
+    invariant if next is :at(stop) {
+      at <= stop and is_last_chance(@service, @timeline, stop, due)
+    } else {
+      due > @timeline.total().micros()
+    }
+
+    if next != :at(at) { continue }
+    breaks.push(at)
+    next = @next_break(at, @service.interval)
+    spec due = @timeline.times[at].micros() + @service.interval.micros()
+  }
+
+  breaks
+}
+
 // Says why the next break is impossible, or returns none if it isn't.
 pub fn Schedule.refusal(self, boundary: Size, left: ArcTime) -> Refusal? {
   require boundary < @timeline.times.size, left <= @service.interval
@@ -198,6 +226,23 @@ pub spec fn can_finish_after(service: Service, timeline: Timeline, stop: Int) ->
 pub spec fn is_last_chance(service: Service, timeline: Timeline, boundary: Int, due: Int) -> Bool {
   can_finish(service, timeline, boundary, due)
     and not can_finish(service, timeline, boundary + 1, due)
+}
+
+// The boundaries from this one on that get a break, if each break is left until its last chance.
+pub spec fn last_chances(service: Service, timeline: Timeline, boundary: Int, due: Int) -> [Int] {
+  decreases timeline.times.size - boundary
+  claim every stop in result { boundary <= stop < timeline.times.size }
+  claim every j in 0..result.size {
+    every i in 0..j { result[i] < result[j] }
+  }
+
+  if not (0 <= boundary < timeline.times.size) { return [] }
+  if not is_last_chance(service, timeline, boundary, due) {
+    return last_chances(service, timeline, boundary + 1, due)
+  }
+
+  next_due = timeline.times[boundary].micros() + service.interval.micros()
+  [boundary] + last_chances(service, timeline, boundary + 1, next_due)
 }
 
 // The latest that any placing of breaks, from `earliest` on, can make the service fall due. It

@@ -4,7 +4,7 @@
 pub module
 
 import runs
-import ./ledger { Ledger, Track }
+import ./ledger { Ledger, Track, is_first_refusal }
 import ./schedule
 import ./timeline
 
@@ -105,7 +105,17 @@ pub fn Torch.load(edit self, seams: [Seam]) fails Problem {
 
 // The breaks to come, in order, if each seam takes its planned time and each action succeeds. It
 // fails if the actual arc times have left no way to weld the rest of the plan.
-pub fn Torch.planned_breaks(self) -> List<PlannedBreak> fails Problem { @ledger.planned_breaks() }
+pub fn Torch.planned_breaks(self) -> List<PlannedBreak> fails Problem {
+  claim succeeds == @ledger.plan_works()
+  claim if fails problem {
+    problem is :refused(refusal)
+      and is_first_refusal(refusal, @ledger.tracks, @ledger.timeline, @ledger.boundary)
+  }
+
+  claim if succeeds { @ledger.are_planned_breaks(result) }
+
+  @ledger.planned_breaks()
+}
 
 // Runs the actions that are due at this boundary, once each, in the order they were registered.
 // Call it before each seam and after the last. Calling it again retries those that failed.

@@ -1,6 +1,8 @@
 // Drives a torch through its public calls, and compares each answer with a slow model that's
 // written from SPEC.md and NOTES.md. The model counts whole seconds, and tries every placing.
-import torchbreaks { Counter, Outcome, Problem, Refusal, Report, Seam, Service, Torch, with_torch }
+import torchbreaks {
+  Counter, Outcome, PlannedBreak, Problem, Refusal, Report, Seam, Service, Torch, with_torch,
+}
 
 port Station {
   run(index: Int) -> Outcome
@@ -90,6 +92,29 @@ fn Model.due_services(self) -> List<Int> {
   range_of(@services.size).filter(index => @services[index].needs_break(@plan[@welded..]))
 }
 
+// Plays the rest of the plan with every action succeeding, and lists the breaks.
+fn Model.planned_breaks(self) -> List<PlannedBreak> {
+  var model = self, breaks = List<PlannedBreak>()
+  loop {
+    for index in model.due_services() {
+      breaks.push(PlannedBreak { service: "{index}", boundary: model.welded })
+      model.services[index] = model.services[index].serviced()
+    }
+
+    seam = model.plan.get(model.welded) else return breaks
+    for edit service in model.services { service.arc += seam }
+    model.welded += 1
+  }
+}
+
+fn check_planned_breaks(torch: Torch, model: Model) {
+  if model.refusal() is some(refusal) {
+    expect problem_of(() => { _ = torch.planned_breaks() }) == :refused(refusal)
+  } else {
+    expect torch.planned_breaks() == model.planned_breaks()
+  }
+}
+
 fn range_of(size: Size) -> List<Int> { List.filled_by(size, index => index) }
 
 fn register(
@@ -146,7 +171,12 @@ fn weld(edit torch: Torch, edit model: Model, actual: Seconds?) {
   }
 
   seconds = actual else planned
-  problem = problem_of(() => weld_for(edit torch, seconds))
+  problem = problem_of(() => {
+    bead = torch.start_seam()
+    check_mid_seam(edit torch, model) catch _ { panic("a call failed in the middle of a seam") }
+    torch.finish_seam(take bead, seconds * 1s)
+  })
+
   if model.services.find_where(service => service.has_failed) is some(index) {
     expect problem == :break_failed("{index}")
   } else if model.refusal() is some(refusal) {
@@ -158,6 +188,16 @@ fn weld(edit torch: Torch, edit model: Model, actual: Seconds?) {
     for edit service in model.services { service.arc += seconds }
     model.welded += 1
   }
+}
+
+// During a seam, the torch answers as it did just before, and turns down every change.
+fn check_mid_seam(edit torch: Torch, model: Model) {
+  expect torch.load([]) fails :mid_seam
+  expect torch.run_breaks() fails :mid_seam
+  expect weld_for(edit torch, 0) fails :mid_seam
+  expect torch.register(model.services[0].real(-1), () => :done) fails :mid_seam
+  expect torch.is_welding() and torch.seams_left() == model.seams()[model.welded..]
+  check_planned_breaks(torch, model)
 }
 
 fn problem_of(call: fn() fails Problem) -> Problem? {
@@ -194,7 +234,8 @@ test "a torch agrees with the model" (plan: Plan, tolerance: Seconds, steps: Lis
         }
       }
 
-      expect torch.seams_left() == model.seams()[model.welded..]
+      expect not torch.is_welding() and torch.seams_left() == model.seams()[model.welded..]
+      check_planned_breaks(torch, model)
       for index, service in model.services {
         expect torch.counter("{index}")
           == Counter { arc: service.arc * 1s, has_failed: service.has_failed }
