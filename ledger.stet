@@ -288,6 +288,8 @@ pub fn Ledger.finish_break(edit self, take started: Break, take outcome: Outcome
     == if old outcome is :done { Counter {} } else { Counter { ..before, has_failed: true } }
   claim result.outcome == old outcome and result.service == @tracks[index].schedule.service.name
   claim result.boundary == @boundary and result.arc == before.arc
+  claim @needs_break(index) == (old outcome is not :done)
+  claim if (old self).needs_break(index) and (old self).plan_works() { @plan_works() }
 
   Break { track_index } = take started
   edit track = @tracks[track_index]
@@ -364,6 +366,10 @@ pub spec fn Ledger.has_break_due(self) -> Bool {
   any track in @tracks { track.needs_break(@timeline, @boundary) }
 }
 
+pub spec fn Ledger.has_failure(self) -> Bool {
+  any track in @tracks { track.counter.has_failed }
+}
+
 // Whether nothing stands in the way of the next seam.
 pub spec fn Ledger.is_ready(self) -> Bool {
   @activity is :idle and @boundary < @timeline.seams.size and @plan_works() and not @has_break_due()
@@ -411,12 +417,15 @@ pub spec fn Ledger.explains_start(self, problem: Problem) -> Bool {
   match problem {
     :mid_seam => @activity is :welding
     :no_seam_left => @boundary == @timeline.seams.size
-    :refused(refusal) => is_first_refusal(refusal, @tracks, @timeline, @boundary)
+    :refused(refusal) =>
+      not @plan_works() and is_first_refusal(refusal, @tracks, @timeline, @boundary)
     :break_failed(name) => any track in @tracks {
       track.schedule.service.name == name and track.counter.has_failed
     }
     :break_due(name) => any track in @tracks {
-      track.schedule.service.name == name and track.needs_break(@timeline, @boundary)
+      track.schedule.service.name == name
+        and track.needs_break(@timeline, @boundary)
+        and not track.counter.has_failed
     }
     :duplicate_service(_) | :plan_too_long => false
   }

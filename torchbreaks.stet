@@ -156,6 +156,16 @@ pub fn Torch.run_breaks(edit self) -> List<Report> fails Problem uses tasks {
         .map(track => track.schedule.service.name)
   }
 
+  // Breaks never spoil a plan, and afterward only those that failed are still due.
+  claim if (old @ledger).plan_works() { @ledger.plan_works() }
+  claim if succeeds {
+    every index, track in @ledger.tracks { @ledger.needs_break(index) == track.counter.has_failed }
+  }
+
+  claim if succeeds {
+    @ledger.has_failure() == any report in result { report.outcome is not :done }
+  }
+
   if @ledger.activity is :welding { fail :mid_seam }
 
   var reports = List<Report>()
@@ -181,6 +191,14 @@ pub fn Torch.run_breaks(edit self) -> List<Report> fails Problem uses tasks {
       == (old @ledger).tracks[..index]
         .filter(track => track.needs_break(@ledger.timeline, @ledger.boundary))
         .map(track => track.schedule.service.name)
+
+    invariant if (old @ledger).plan_works() { @ledger.plan_works() }
+    invariant every i in 0..index {
+      @ledger.needs_break(i) == @ledger.tracks[i].counter.has_failed
+    }
+
+    invariant (any i in 0..index { @ledger.tracks[i].counter.has_failed })
+      == any report in reports { report.outcome is not :done }
 
     started = @ledger.start_break(index) else continue
     outcome = run_action(@actions, index)
@@ -248,6 +266,9 @@ pub fn Torch.counter(self, service: Str) -> Counter? {
 
   @ledger.counter(service)
 }
+
+// Lets proved.stet speak of the torch's state.
+internal spec fn Torch.state(self) -> Ledger { @ledger }
 
 // Whether a service was either left alone while it could wait, or run when that was allowed, with
 // a report that matches its new counter.
