@@ -1,10 +1,10 @@
 // Laws about several calls on a torch. Each is a function that makes the real calls, and is only
 // here for its proof. There's no "pub module" line, so the package's users can't import this file.
-import ./torchbreaks { Bead, Problem, Report, Seam, Torch }
+import ./torchbreaks { ArcTime, Problem, Seam, Torch }
 
 // Once every action at a boundary has succeeded, the next seam of a plan that works does start. If
 // one has failed, it doesn't.
-pub fn service_and_weld(edit torch: Torch, actual: torchbreaks.ArcTime) -> Bool fails Problem {
+pub fn service_and_weld(edit torch: Torch, actual: ArcTime) -> Bool fails Problem {
   proved require not torch.is_welding() and not torch.seams_left().is_empty()
   proved require torch.state().plan_works()
   claim succeeds and result
@@ -13,4 +13,77 @@ pub fn service_and_weld(edit torch: Torch, actual: torchbreaks.ArcTime) -> Bool 
   bead = torch.start_seam() catch problem { return not all_done and problem is :break_failed(_) }
   torch.finish_seam(take bead, actual)
   all_done
+}
+
+// A plan that works, and whose seams take their planned times, is welded to its end unless an
+// action fails, and each service has just the breaks that were planned for it. This returns the
+// boundaries of one service's breaks, or none if an action failed.
+pub fn weld_as_planned(edit torch: Torch, index: Size, name: Str) -> List<Size>? fails Problem {
+  proved require is_on_course(torch, index, name)
+  claim succeeds
+  claim if succeeds {
+    if result is some(boundaries) {
+      torch.seams_left().is_empty() and boundaries == breaks_to_come(old torch, index)
+    } else {
+      torch.state().has_failure()
+    }
+  }
+
+  var boundaries = List<Size>()
+  loop {
+    invariant is_on_course(torch, index, name)
+    invariant boundaries + breaks_to_come(torch, index) == breaks_to_come(old torch, index)
+    decreases torch.seams_left().size
+
+    boundaries.append(try service(edit torch, index, name))
+    if torch.seams_left().is_empty() { return boundaries }
+    weld(edit torch, index, name)
+  }
+}
+
+// Returns this boundary if the service has a break at it, or none if any action fails.
+fn service(edit torch: Torch, index: Size, name: Str) -> List<Size>? fails Problem {
+  proved require is_on_course(torch, index, name)
+  claim succeeds
+    and is_on_course(torch, index, name)
+    and torch.seams_left() == (old torch).seams_left()
+  claim if succeeds {
+    if result is some(boundaries) {
+      not torch.state().has_break_due()
+        and boundaries + breaks_to_come(torch, index) == breaks_to_come(old torch, index)
+    } else {
+      torch.state().has_failure()
+    }
+  }
+
+  reports = torch.run_breaks()
+  if reports.any(report => report.outcome is not :done) { return none }
+  prove reports.any(each => each.service == name) == (old torch).state().needs_break(index)
+  report = reports.first_where(each => each.service == name) else return []
+  [report.boundary]
+}
+
+fn weld(edit torch: Torch, index: Size, name: Str) fails Problem {
+  proved require is_on_course(torch, index, name) and torch.state().is_ready()
+  claim succeeds and is_on_course(torch, index, name)
+  claim torch.seams_left().size < (old torch).seams_left().size
+  claim breaks_to_come(torch, index) == breaks_to_come(old torch, index)
+
+  bead = torch.start_seam()
+  actual = bead.seam.planned
+  torch.finish_seam(take bead, actual)
+}
+
+// Whether the torch is between seams of a plan that works, with the named service at this index.
+spec fn is_on_course(torch: Torch, index: Int, name: Str) -> Bool {
+  not torch.is_welding()
+    and torch.state().plan_works()
+    and 0 <= index < torch.state().tracks.size
+    and torch.state().tracks[index].schedule.service.name == name
+}
+
+// What `planned_breaks` is proved to list for this service.
+spec fn breaks_to_come(torch: Torch, index: Int) -> [Int] {
+  track = torch.state().tracks.get(index) else return []
+  torch.state().breaks_of(track)
 }

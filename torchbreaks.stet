@@ -156,6 +156,10 @@ pub fn Torch.run_breaks(edit self) -> List<Report> fails Problem uses tasks {
         .map(track => track.schedule.service.name)
   }
 
+  claim if succeeds {
+    every report in result { report.boundary == @ledger.boundary }
+  }
+
   // Breaks never spoil a plan, and afterward only those that failed are still due.
   claim if (old @ledger).plan_works() { @ledger.plan_works() }
   claim if succeeds {
