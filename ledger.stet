@@ -70,10 +70,15 @@ fn Track.left(self) -> ArcTime {
   @schedule.service.interval - @counter.arc
 }
 
-fn Track.next_break(self, boundary: Size) -> Placement { @schedule.next_break(boundary, @left()) }
+fn Track.next_break(self, boundary: Size) -> Placement {
+  require boundary < @schedule.timeline.times.size
+
+  @schedule.next_break(boundary, @left())
+}
 
 // A service that has no time left is due even if the plan is refused.
 fn Track.is_due(self, boundary: Size) -> Bool {
+  require boundary < @schedule.timeline.times.size
   claim result == @needs_break(@schedule.timeline, boundary)
 
   @left() == 0s or @next_break(boundary) == :at(boundary)
@@ -247,6 +252,7 @@ pub fn Ledger.start_seam(edit self) -> Bead fails Problem {
 
 pub fn Ledger.finish_seam(edit self, take bead: Bead, actual: ArcTime) {
   require @activity is :welding
+  claim never panics
   claim @activity is :idle and @timeline == old @timeline and @boundary == old @boundary + 1
   claim @services() == (old self).services()
   claim every i, before in old @tracks {

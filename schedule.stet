@@ -114,6 +114,7 @@ pub fn Schedule.refusal(self, boundary: Size, left: ArcTime) -> Refusal? {
   if @next_break(boundary, left) is not :impossible { return none }
 
   proof finishes_by_best_due(@service, @timeline, boundary, first_due)
+  proof never_stops_at_end(@service, @timeline, boundary, first_due)
   due = @furthest_due(boundary, left)
   seam_index = @timeline.times.partition_point(time => time <= due) - 1
   Refusal {
@@ -295,6 +296,24 @@ pub proof fn finishes_by_best_due(service: Service, timeline: Timeline, earliest
         timeline.times[earliest].micros() + service.interval.micros(),
       )
     }
+  }
+}
+
+// A service that falls due at the last boundary can have its break there, so a refusal always has a
+// seam to name.
+proof fn never_stops_at_end(service: Service, timeline: Timeline, earliest: Int, due: Int) {
+  require 0 <= earliest < timeline.times.size
+  decreases timeline.times.size - earliest
+  claim best_due(service, timeline, earliest, due) != timeline.total().micros()
+
+  if earliest + 1 < timeline.times.size {
+    never_stops_at_end(service, timeline, earliest + 1, due)
+    never_stops_at_end(
+      service,
+      timeline,
+      earliest + 1,
+      timeline.times[earliest].micros() + service.interval.micros(),
+    )
   }
 }
 

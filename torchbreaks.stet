@@ -3,6 +3,9 @@
 
 pub module
 
+// The other claims are about calls that return, so a slip that panicked would get past them.
+must only panic explicitly
+
 import runs
 import ./ledger { Ledger, Track, is_first_refusal }
 import ./schedule
