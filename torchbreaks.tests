@@ -176,3 +176,32 @@ test "a failure is a failure whatever its reason says" {
     expect weld_as_planned(edit torch) fails :break_failed("clean")
   })
 }
+
+test "a refusal partway through a plan tells the operator which seam it is" {
+  with_torch((edit torch) => {
+    prepare(edit torch, [80, 15, 60])
+    bead = torch.start_seam()
+    torch.finish_seam(take bead, 49.5s)
+    weld_as_planned(edit torch) catch problem {
+      expect "{problem}"
+        == `the plan is refused: "clean" falls due 35.5s into seam "60" (index 2), and may be at most 30s early`
+    }
+
+    expect torch.seams_left().size == 2
+  })
+}
+
+test "a counter stops at the largest Duration, and its service is then due" {
+  largest = (1 << 60) * 1us
+  with_torch((edit torch) => {
+    torch.register(clean, () => Station.run("clean"), Counter { arc: 1s })
+    torch.load([Seam { name: "root", planned: 40s }])
+    bead = torch.start_seam()
+    torch.finish_seam(take bead, largest)
+    expect torch.run_breaks().map(report => report.arc) == [largest]
+  })
+}
+
+// README.md has callers check outside numbers with these.
+expect ArcTime.of(-1us) is none and ArcTime.of(0s) == 0s
+expect PositiveArcTime.of(0s) is none and PositiveArcTime.of(1us) == 1us
