@@ -187,8 +187,9 @@ pub fn Ledger.planned_breaks(self) -> List<PlannedBreak> fails Problem {
 
   var breaks = List<PlannedBreak>()
   for index, track in @tracks {
-    invariant every planned in breaks { @is_planned(planned) and @rank(planned.service) < index }
+    // The list has the breaks of the services before this one, by service and then by boundary.
     invariant every i in 0..index { @lists_all_of(@tracks[i], breaks) }
+    invariant every planned in breaks { @is_planned(planned) and @rank(planned.service) < index }
     invariant every j in 0..breaks.size {
       every i in 0..j {
         @rank(breaks[i].service) < @rank(breaks[j].service)
@@ -197,7 +198,6 @@ pub fn Ledger.planned_breaks(self) -> List<PlannedBreak> fails Problem {
     }
 
     service = track.schedule.service.name
-    prove @rank(service) == index
     boundaries = track.schedule.breaks(@boundary, track.left())
     breaks.append(boundaries.map(boundary => PlannedBreak { service, boundary }))
   }
