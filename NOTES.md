@@ -24,3 +24,5 @@
 - Services need different names. Seams don't, so a refusal also gives the seam's index.
 - A service can be registered between seams of a loaded plan. If the plan doesn't suit it, the next `start_seam` is refused.
 - `register`, `load`, `run_breaks` and `start_seam` fail with `:mid_seam` while a seam is being welded.
+- If several things stop a seam, `start_seam` gives the first of these: a seam is being welded, none is left, an action has failed, the plan is refused, a break is due.
+- During a seam, `planned_breaks` answers as it did just before that seam.

@@ -53,21 +53,44 @@ A call that's turned down fails with a `Problem`, which prints as a sentence. It
 A break's window runs from its tolerance before its due time to the due time. It goes at the last boundary in that window from which the rest of the plan can still be welded. Breaks are placed again after each seam, from its actual arc time, so they can move, and a plan that was accepted can be refused partway.
 
 ## What's proved
-- No break starts during a seam, and no seam starts during a break.
-- No seam starts while an action has failed, or if its planned time would take a counter past its interval.
-- No break starts more than its tolerance before it's due, unless it's the retry of one that failed.
-- At a boundary, `run_breaks` reports on every service that has failed or has reached its interval.
-- Between seams, `load` accepts a plan exactly when each service has some placing of its breaks that works, and the plan is under about 36,000 years long. `start_seam` says `:refused` only when some service has no such placing left.
-- Finishing a seam adds its actual time to every counter, up to the largest Duration. Otherwise a counter changes only in `run_breaks`: it resets only if its service is reported as done, and a failure leaves its arc time as it was.
+These hold for the calls that you make on a `Torch`, whatever the times are and whatever an action returns.
 
-These are about the ledger that a `Torch` keeps, and about `run_breaks`. The torch's other calls just pass on to the ledger, and that is only tested.
+Breaks
+- No action runs during a seam, and no seam starts during a break.
+- No break starts more than its tolerance before it's due, unless it's the retry of one that failed.
+- `run_breaks` runs a service's action exactly when it has failed, it has reached its interval, or that service can finish the plan with a break here and not without one. Those actions run once each, in the order they were registered, and each gets one report.
+- `planned_breaks` lists each break to come once, in order, and no others. It fails exactly when the rest of the plan can't be welded.
+
+Counters
+- Finishing a seam adds its exact actual time to every counter, up to the largest Duration, and `counter` gives the named service's own.
+- A counter resets only when its own action returns `:done`. A failure leaves its arc time as it was, and marks it as failed. The report has the outcome that the action returned.
+- No other call takes time off a counter or clears a failure.
+
+Seams
+- No seam starts while an action has failed, or if its planned time would take a counter past its interval.
+- `start_seam` succeeds exactly when the torch is between seams, a seam is left, no break is due, and each service has some placing of its breaks that finishes the plan. Otherwise it changes nothing, and gives a reason that's true.
+- Once every action at a boundary has succeeded, the next seam of a plan that still works does start.
+- If a plan works and its seams take their planned times, it's welded to its end unless an action fails, and each service has just the breaks that `planned_breaks` listed.
+
+Plans
+- Between seams, `load` accepts a plan exactly when each service has some placing of its breaks that works, and the plan is under about 36,000 years long. Otherwise it changes nothing.
+- A refusal names the first seam that some service can't get past with any placing, even partway through a plan. It has that seam's index, name and planned time, and how far into it the service falls due at best. On a tie, it names the service that was registered first.
+- Between seams, `register` accepts a service exactly when its name is new, and keeps its counter and action as they were given.
+
+The package's own code can't panic, apart from the checks at run time below.
+
+### Where the proofs stop
+- They say nothing about what an action does, or about a call whose action panics or never returns.
+- They take the actual times that you give as true. A seam that runs over can pass a due time.
+- They see an action's outcome through `run_action`, a one-line function that can't alter it. That it calls the action at the given index, just once, is only tested.
 
 ## What's only tested
-- A report has the outcome that the service's own action returned.
-- A break goes as late as it can, so a plan has the fewest breaks, and a plan that goes as planned runs to its end with the breaks that `planned_breaks` listed.
-- A refusal names the first seam that no placing gets past.
+- Leaving each break as late as it can go gives a plan the fewest breaks.
+- The wording of reports and problems, and which problem `start_seam` gives when several are true.
+- `with_torch` gives its work a new torch, and passes on its result or failure.
+- A program that drops, invents or reuses a bead doesn't compile (test/misuse.sh).
 
-The tests compare these with a search of every placing, and test/long_plan.stet welds a million seams.
+The tests also compare the torch with a search of every placing, and test/long_plan.stet welds a million seams.
 
 ## What's checked at run time
 An interval and a planned time have to be above zero, and a tolerance and an actual time can't be negative. A call that breaks this panics, so check a number from outside with `PositiveArcTime.of` or `ArcTime.of`. `finish_seam` panics if the torch isn't welding. Nothing else ties a bead to its torch, so give it back to the one that it came from.

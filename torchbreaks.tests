@@ -205,3 +205,8 @@ test "a counter stops at the largest Duration, and its service is then due" {
 // README.md has callers check outside numbers with these.
 expect ArcTime.of(-1us) is none and ArcTime.of(0s) == 0s
 expect PositiveArcTime.of(0s) is none and PositiveArcTime.of(1us) == 1us
+
+test "with_torch passes on its work's result or failure" {
+  expect with_torch((edit torch) => torch.run_breaks().size) == 0
+  expect with_torch((edit torch) => weld_as_planned(edit torch)) fails :no_seam_left
+}
