@@ -2,7 +2,7 @@
 import runs
 import sim
 import tasks
-import torchbreaks { Seam, Service, Torch }
+import torchbreaks { Bead, Seam, Service, Torch }
 
 const clean = Service { name: "clean", interval: 100s, tolerance: 30s }
 
@@ -28,4 +28,57 @@ test "a torch's seam can't be ended with another torch's bead" {
     _ = trail.run_breaks()
     lead.finish_seam(take tack, 10s)
   })
+}
+
+// Hears of each bead that a torch has accepted, since a panic loses the torches themselves.
+port Witness {
+  accepted(arc: Duration)
+}
+
+shared type SilentWitness {}
+
+SilentWitness is Witness {
+  fn accepted(self, _arc: Duration) {}
+}
+
+with Witness = SilentWitness {}
+
+// Makes a torch that has welded some seams of the same plan as every other.
+fn torch_after(seam_count: Int) -> Torch {
+  var torch = Torch.new()
+  torch.register(clean, () => :done)
+  torch.load(List.filled(3, Seam { name: "tack", planned: 10s }))
+  for _ in 0..seam_count {
+    bead = torch.start_seam()
+    torch.finish_seam(take bead, 10s)
+  }
+
+  torch
+}
+
+type SeamCount = Int where 0 <= it <= 2
+type Cell = List<SeamCount> where 1 <= it.size <= 5
+
+// The torches are often in just the same state, so that only whose bead it is can tell them apart.
+test "each torch accepts its own bead, and no other" (cell: Cell, swaps: List<(u8, u8)>) {
+  // `receivers[i]` is the torch that gets torch i's bead.
+  var shuffled = List.filled_by(cell.size, index => index)
+  for (a, b) in swaps { shuffled.swap(Int(a) % cell.size, Int(b) % cell.size) }
+  receivers = shuffled
+
+  has_panicked = panics(() => {
+    var torches = cell.map(torch_after), beads = List<Bead>()
+    for edit torch in torches { beads.push(torch.start_seam()) }
+    for owner, bead in take beads {
+      edit torch = torches[receivers[owner]]
+      torch.finish_seam(take bead, (owner + 1) * 1s)
+      Witness.accepted(torch.counter("clean")?.arc else panic("it was registered"))
+    }
+  })
+
+  first_wrong =
+    List.filled_by(cell.size, index => index).first_where(owner => receivers[owner] != owner)
+  expect has_panicked == (first_wrong is not none)
+  expect Witness.accepted.calls.map(call => call.args.arc)
+    == List.filled_by(first_wrong else cell.size, owner => cell[owner] * 10s + (owner + 1) * 1s)
 }
