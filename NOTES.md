@@ -4,6 +4,7 @@
 - **Should a refusal that comes from drift stop the cell at once?** Actual arc times can leave a loaded plan with no way to finish, and the seam that's named may be far ahead. For now no seam starts until a plan that works is loaded, such as the seams before the named one.
 - **May an operator service a torch early, outside the tolerance?** The spec has no such call, so there's none. A torch whose next seam is refused needs shorter or reordered seams.
 - **Should the other breaks at a boundary still run after one fails?** For now they do, since the spec only says that a failure blocks the next seam.
+- **Should `with_torch` give its torch a random id too?** A program that hands a bead from one `with_torch` call to another would then be stopped, as one with several `Torch.new` torches is. But every program would have to grant the package Random, so for now it doesn't.
 
 ## Rules that must always hold
 1. A break never starts in the middle of a bead, and no seam starts during a break.
@@ -12,6 +13,7 @@
 4. A plan is refused only if no placing of its breaks works, and the refusal names the seam that none gets past.
 5. Every second of actual arc time is counted, and a counter resets only when its own action reports success.
 6. A failed action stays due, and blocks the next seam until it succeeds.
+7. A seam is only ended on the torch that started it, within the limit of the open question on `with_torch`.
 
 ## Other rules
 - Rule 3 has one exception: a failed action is due at once, whatever its counter reads, even under a new plan or after a restart with its saved counter.

@@ -36,14 +36,14 @@ demo/main.stet is a longer program, with a seam that runs over, an action that f
 
 | Call | What it does |
 |-|-|
-| `with_torch(work)` | Gives `work` a new torch. For several, call `Torch.new()` inside `runs.keeping`. Put any `with` that an action needs outside either call. |
+| `with_torch(work)` | Gives `work` a new torch. For several, call `Torch.new()` inside `runs.keeping`, and grant the package `may use Random`, for their ids. Put any `with` that an action needs outside either call. |
 | `register(service, action, counter)` | Adds a service. The counter is optional, and lets you carry on after a restart. |
 | `load(seams)` | Replaces what's left of the plan, or refuses it and changes nothing. Counters carry over. |
 | `planned_breaks()` | Lists the breaks to come. Boundary i is just before seam i, counting from 0. |
 | `run_breaks()` | Runs this boundary's actions, and reports each outcome. Call it before each seam and after the last. Call it again to retry one that failed. |
 | `start_seam()` | Returns a `Bead`, or fails if a break is due or has failed, or the plan no longer works. |
 | `finish_seam(bead, actual)` | Adds the actual arc time to every counter. A program that could drop a bead doesn't compile. |
-| `counter(name)`, `seams_left()`, `is_welding()` | Say how things stand. |
+| `counter(name)`, `seams_left()`, `is_welding()`, `owns(bead)` | Say how things stand. |
 
 A call that's turned down fails with a `Problem`, which prints as a sentence. Its case `:refused` has the service and the seam:
 
@@ -88,9 +88,10 @@ The package's own code can't panic, apart from the checks at run time below.
 - Leaving each break as late as it can go gives a plan the fewest breaks.
 - The wording of reports and problems, and which problem `start_seam` gives when several are true.
 - `with_torch` gives its work a new torch, and passes on its result or failure.
+- A torch from `Torch.new` tells its own bead from any other.
 - A program that drops, invents or reuses a bead doesn't compile (test/misuse.sh).
 
 The tests also compare the torch with a search of every placing, and test/long_plan.stet welds a million seams.
 
 ## What's checked at run time
-An interval and a planned time have to be above zero, and a tolerance and an actual time can't be negative. A call that breaks this panics, so check a number from outside with `PositiveArcTime.of` or `ArcTime.of`. `finish_seam` panics if the torch isn't welding. Nothing else ties a bead to its torch, so give it back to the one that it came from.
+An interval and a planned time have to be above zero, and a tolerance and an actual time can't be negative. A call that breaks this panics, so check a number from outside with `PositiveArcTime.of` or `ArcTime.of`. `finish_seam` panics if it's given another torch's bead, which `owns` tells you beforehand. It can't tell apart the torches of two `with_torch` calls, so don't pass a bead from one such call to another.

@@ -34,8 +34,11 @@ Problem is Shown {
   }
 }
 
+// Tells a torch from the others in its scope. One that has the scope to itself is `only`.
+pub type TorchId = only | one_of_several(Int)
+
 // A seam that's being welded. It can't be dropped, so its arc time can't go uncounted.
-pub unique type Bead { pub readonly seam: Seam } must finish
+pub unique type Bead { pub readonly seam: Seam, torch: TorchId } must finish
 
 // A break that has started. It can't be dropped, so it's always recorded as done or failed.
 pub unique type Break { pub readonly track_index: Size } must finish
@@ -116,6 +119,7 @@ pub type Activity = idle | welding | servicing
 
 // `boundary` is the one that the torch is at, or that the seam it's welding began at.
 pub type Ledger {
+  pub readonly torch: TorchId,
   pub readonly tracks: List<Track>,
   pub readonly timeline: Timeline,
   pub readonly boundary: Size,
@@ -132,8 +136,10 @@ pub type Ledger {
     }
   }
 
-pub fn Ledger.new() -> Ledger {
-  Ledger { tracks: [], timeline: Timeline.empty(), boundary: 0, activity: :idle }
+  claim every pub method { @torch == old @torch }
+
+pub fn Ledger.new(torch: TorchId) -> Ledger {
+  Ledger { torch, tracks: [], timeline: Timeline.empty(), boundary: 0, activity: :idle }
 }
 
 pub fn Ledger.register(edit self, service: Service, counter: Counter) fails Problem {
@@ -207,12 +213,14 @@ pub fn Ledger.planned_breaks(self) -> List<PlannedBreak> fails Problem {
   breaks
 }
 
+pub fn Ledger.owns(self, bead: Bead) -> Bool { bead.torch == @torch }
+
 pub fn Ledger.start_seam(edit self) -> Bead fails Problem {
   proved require @activity is not :servicing
   claim @tracks == old @tracks and @timeline == old @timeline and @boundary == old @boundary
   claim @activity == if succeeds { :welding } else { old @activity }
   claim if succeeds {
-    old @activity is :idle and result.seam == @timeline.seams[@boundary]
+    old @activity is :idle and result.seam == @timeline.seams[@boundary] and @owns(result)
   }
 
   claim if fails :refused(_) {
@@ -247,11 +255,11 @@ pub fn Ledger.start_seam(edit self) -> Bead fails Problem {
   }
 
   @activity = :welding
-  Bead { seam }
+  Bead { seam, torch: @torch }
 }
 
 pub fn Ledger.finish_seam(edit self, take bead: Bead, actual: ArcTime) {
-  require @activity is :welding
+  require @activity is :welding and @owns(bead)
   claim never panics
   claim @activity is :idle and @timeline == old @timeline and @boundary == old @boundary + 1
   claim @services() == (old self).services()

@@ -6,7 +6,7 @@ fn seams_of(seconds: [Int]) -> List<Seam> {
 }
 
 fn ledger_with(services: [Service], seconds: [Int]) -> Ledger {
-  var ledger = Ledger.new()
+  var ledger = Ledger.new(:only)
   for service in services { ledger.register(service, Counter {}) }
   ledger.load(seams_of(seconds))
   ledger
@@ -81,7 +81,7 @@ test "two services can't share a name" {
 }
 
 test "a plan too long to add up is turned down" {
-  var ledger = Ledger.new()
+  var ledger = Ledger.new(:only)
   expect ledger.load(seams_of([1 << 40, 1 << 40])) fails :plan_too_long
 }
 

@@ -6,8 +6,9 @@ pub module
 // The other claims are about calls that return, so a slip that panicked would get past them.
 must only panic explicitly
 
+import clock
 import runs
-import ./ledger { Ledger, Track, is_first_refusal }
+import ./ledger { Ledger, TorchId, Track, is_first_refusal }
 import ./schedule
 import ./timeline
 
@@ -36,6 +37,9 @@ pub unique type Torch { ledger: Ledger, actions: List<Action> }
     @ledger.services() == (old @ledger).services() and identical(@actions, old @actions)
   }
 
+  // A bead stays its torch's own, whatever is called during the seam.
+  claim every pub method { @ledger.torch == old @ledger.torch }
+
   // Only a break can take time off a counter, or clear a failure.
   claim every pub method except [run_breaks] {
     every i, before in old @ledger.tracks {
@@ -50,19 +54,23 @@ claim never uses run_action except [Torch.run_breaks]
 // last until it returns.
 pub fn with_torch<R: Owned, E>(work: scope fn(edit Torch) -> R fails E) -> R fails E {
   runs.keeping(() => {
-    var torch = Torch.new()
+    // A random id here would make every program grant Random, even if it has just one torch.
+    var torch = Torch.empty(:only)
     work(edit torch)
   })
 }
 
-// For a program that has several torches, and calls `runs.keeping` itself.
-pub fn Torch.new() -> Torch {
+// For a program that has several torches, and calls `runs.keeping` itself. Each gets a random id,
+// which ties its beads to it.
+pub fn Torch.new() -> Torch uses Random {
   claim result.ledger.tracks.is_empty()
     and result.seams_left().is_empty()
     and not result.is_welding()
 
-  Torch { ledger: Ledger.new(), actions: [] }
+  Torch.empty(:one_of_several(clock.random_id(Int.max_value())))
 }
+
+fn Torch.empty(id: TorchId) -> Torch { Torch { ledger: Ledger.new(id), actions: [] } }
 
 // Adds a service. To carry on after a restart, pass the counter that was saved for it.
 pub fn Torch.register(
@@ -228,7 +236,10 @@ fn run_action<R: Owned>(actions: [later fn() -> R], index: Size) -> R uses tasks
 pub fn Torch.start_seam(edit self) -> Bead fails Problem {
   claim succeeds == (old @ledger).is_ready()
   claim if fails problem { @ledger == old @ledger and @ledger.explains_start(problem) }
-  claim if succeeds { @is_welding() and result.seam == @seams_left()[0] }
+  claim if succeeds {
+    @is_welding() and @owns(result) and result.seam == @seams_left()[0]
+  }
+
   claim @ledger.tracks == old @ledger.tracks
     and @ledger.timeline == old @ledger.timeline
     and @ledger.boundary == old @ledger.boundary
@@ -245,9 +256,10 @@ pub fn Torch.start_seam(edit self) -> Bead fails Problem {
   @ledger.start_seam()
 }
 
-// Ends the seam that this torch started, and adds its arc time to every counter.
+// Ends the seam that this torch started, and adds its arc time to every counter. Another torch's
+// bead is a panic, since it would end this seam while its arc is still on.
 pub fn Torch.finish_seam(edit self, take bead: Bead, actual: ArcTime) {
-  require @is_welding()
+  require @is_welding() and @owns(bead)
   claim not @is_welding()
     and @ledger.timeline == old @ledger.timeline
     and @ledger.boundary == old @ledger.boundary + 1
@@ -260,6 +272,9 @@ pub fn Torch.finish_seam(edit self, take bead: Bead, actual: ArcTime) {
 }
 
 pub fn Torch.is_welding(self) -> Bool { @ledger.activity is :welding }
+
+// Whether this is the torch that started the bead's seam.
+pub fn Torch.owns(self, bead: Bead) -> Bool { @ledger.owns(bead) }
 
 // The seams that haven't been finished, starting with any that's being welded.
 pub fn Torch.seams_left(self) -> [Seam] { @ledger.timeline.seams[@ledger.boundary..] }

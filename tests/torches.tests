@@ -30,6 +30,15 @@ test "a torch's seam can't be ended with another torch's bead" {
   })
 }
 
+test "a caller can ask whose bead it has" {
+  runs.keeping(() => {
+    var lead = torch_after(0), trail = torch_after(0)
+    bead = lead.start_seam()
+    expect lead.owns(bead) and not trail.owns(bead)
+    lead.finish_seam(take bead, 10s)
+  })
+}
+
 // Hears of each bead that a torch has accepted, since a panic loses the torches themselves.
 port Witness {
   accepted(arc: Duration)
