@@ -82,7 +82,7 @@ The package's own code can't panic, apart from the checks at run time below.
 ### Where the proofs stop
 - They say nothing about what an action does, or about a call whose action panics or never returns. Those about which actions run assume that an action doesn't itself call `run_breaks` on another torch.
 - They take the actual times that you give as true. A seam that runs over can pass a due time.
-- They see an action's outcome through `run_action`, a one-line function that can't alter it. That it calls the action at the given index, just once, is only tested.
+- They see an action's outcome through `Actions.run`, a one-line function that can't alter it. No code outside actions.stet can call an action in any other way once it's registered. That `run` calls the action at the given index, just once, is only tested.
 
 ## What's only tested
 - Leaving each break as late as it can go gives a plan the fewest breaks.

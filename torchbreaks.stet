@@ -8,6 +8,7 @@ must only panic explicitly
 
 import clock
 import runs
+import ./actions { Actions }
 import ./ledger { Ledger, TorchId, Track, is_first_refusal }
 import ./schedule
 import ./timeline
@@ -28,8 +29,8 @@ pub type Report = ledger.Report
 pub type Action = later fn() -> Outcome
 
 // One torch, with its services and its plan. It's unique, since a copy would miss arc time.
-pub unique type Torch { ledger: Ledger, actions: List<Action> }
-  claim @actions.size == @ledger.tracks.size
+pub unique type Torch { ledger: Ledger, actions: Actions<Outcome> }
+  claim @actions.size() == @ledger.tracks.size
   claim @ledger.activity is not :servicing
 
   // These cover any method that's added later. A service keeps its settings and its action.
@@ -48,7 +49,7 @@ pub unique type Torch { ledger: Ledger, actions: List<Action> }
     }
   }
 
-claim never uses run_action except [Torch.run_breaks]
+claim never uses Actions.run except [Torch.run_breaks]
 
 // Calls `work` with a torch that has no services and an empty plan. The actions that it registers
 // last until it returns.
@@ -70,7 +71,7 @@ pub fn Torch.new() -> Torch uses Random {
   Torch.empty(:one_of_several(clock.random_id(Int.max_value())))
 }
 
-fn Torch.empty(id: TorchId) -> Torch { Torch { ledger: Ledger.new(id), actions: [] } }
+fn Torch.empty(id: TorchId) -> Torch { Torch { ledger: Ledger.new(id), actions: Actions.new() } }
 
 // Adds a service. To carry on after a restart, pass the counter that was saved for it.
 pub fn Torch.register(
@@ -91,7 +92,7 @@ pub fn Torch.register(
   claim if succeeds {
     @ledger.services() == (old @ledger).services() + [service]
       and @ledger.counters() == (old @ledger).counters() + [counter]
-      and identical(@actions, old @actions + [old action])
+      and identical(@actions.all(), (old @actions).all() + [old action])
   }
 
   @ledger.register(service, counter)
@@ -143,10 +144,10 @@ pub fn Torch.run_breaks(edit self) -> List<Report> fails Problem uses tasks {
   }
 
   // The actions that are due run once each, in order, and never during a seam.
-  claim before run_action<Outcome>(_, index) {
+  claim before Actions<Outcome>.run(_, index) {
     not (old self).is_welding()
       and (old @ledger).needs_break(index)
-      and every run_action<Outcome>(_, earlier) returned _ { earlier < index }
+      and every Actions<Outcome>.run(_, earlier) returned _ { earlier < index }
   }
 
   // What an action itself returned decides its counter and its report.
@@ -184,7 +185,7 @@ pub fn Torch.run_breaks(edit self) -> List<Report> fails Problem uses tasks {
   if @ledger.activity is :welding { fail :mid_seam }
 
   var reports = List<Report>()
-  for index in 0..@actions.size {
+  for index in 0..@actions.size() {
     invariant every i, before in old @ledger.tracks {
       if i < index {
         is_accounted_for(before, @ledger.tracks[i], reports)
@@ -193,7 +194,7 @@ pub fn Torch.run_breaks(edit self) -> List<Report> fails Problem uses tasks {
       }
     }
 
-    invariant every run_action<Outcome>(_, earlier) returned _ { earlier < index }
+    invariant every Actions<Outcome>.run(_, earlier) returned _ { earlier < index }
     invariant every i, before in old @ledger.tracks {
       if i < index and (old @ledger).needs_break(i) {
         is_recorded(i, old @ledger, @ledger, reports)
@@ -216,19 +217,11 @@ pub fn Torch.run_breaks(edit self) -> List<Report> fails Problem uses tasks {
       == any report in reports { report.outcome is not :done }
 
     started = @ledger.start_break(index) else continue
-    outcome = run_action(@actions, index)
+    outcome = @actions.run(index)
     reports.push(@ledger.finish_break(take started, outcome))
   }
 
   reports
-}
-
-// A claim can't name the calls of a stored function, so it names this function's. It's generic so
-// that it has no way to make up or alter an outcome.
-fn run_action<R: Owned>(actions: [later fn() -> R], index: Size) -> R uses tasks {
-  proved require index < actions.size
-
-  actions[index]()
 }
 
 // Starts the next seam, unless a break is due or has failed, or the actual arc times have left no
@@ -309,7 +302,7 @@ spec fn is_accounted_for(before: Track, after: Track, reports: [Report]) -> Bool
 spec fn is_recorded(index: Int, before: Ledger, after: Ledger, reports: [Report]) -> Bool {
   0 <= index < before.tracks.size
     and index < after.tracks.size
-    and any run_action<Outcome>(_, ran) returned outcome {
+    and any Actions<Outcome>.run(_, ran) returned outcome {
       counter = before.tracks[index].counter
       ran == index
         and after.tracks[index].counter
