@@ -77,7 +77,7 @@ Plans
 - A refusal names the first seam that some service can't get past with any placing, even partway through a plan. It has that seam's index, name and planned time, and how far into it the service falls due at best. On a tie, it names the service that was registered first.
 - Between seams, `register` accepts a service exactly when its name is new, and keeps its counter and action as they were given.
 
-The package's own code can't panic, apart from the checks at run time below.
+No index, sum or conversion in the package can panic. `register`, `load`, `planned_breaks`, `start_seam`, `finish_seam` and `counter` can't panic at all, apart from the checks at run time below.
 
 ### Where the proofs stop
 - They say nothing about what an action does, or about a call whose action panics or never returns. Those about which actions run assume that an action doesn't itself call `run_breaks` on another torch.

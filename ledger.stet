@@ -276,6 +276,7 @@ pub fn Ledger.finish_seam(edit self, take bead: Bead, actual: ArcTime) {
 // Starts a service's break, or returns none if it has none at this boundary.
 pub fn Ledger.start_break(edit self, track_index: Size) -> Break? {
   proved require @activity is :idle, track_index < @tracks.size
+  claim never panics
   claim @tracks == old @tracks and @timeline == old @timeline and @boundary == old @boundary
   claim @activity == if result is none { :idle } else { :servicing }
   claim if result is some(started) {
@@ -295,6 +296,7 @@ pub fn Ledger.finish_break(edit self, take started: Break, take outcome: Outcome
 
   spec index = old started.track_index
   spec before = (old @tracks)[index].counter
+  claim never panics
   claim @activity is :idle and @timeline == old @timeline and @boundary == old @boundary
   claim @services() == (old self).services()
   claim every i, track in old @tracks { i == index or @tracks[i] == track }

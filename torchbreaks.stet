@@ -4,6 +4,8 @@
 pub module
 
 // The other claims are about calls that return, so a slip that panicked would get past them.
+// `must not panic` would also cover callers' closures, so the calls claim `never panics`
+// themselves, apart from `run_breaks`, whose actions may.
 must only panic explicitly
 
 import clock
@@ -80,6 +82,7 @@ pub fn Torch.register(
   take action: Action,
   counter: Counter = Counter {},
 ) fails Problem {
+  claim never panics
   claim fails == ((old self).is_welding() or (old @ledger).has_service(service.name))
   claim if fails problem {
     if @is_welding() { problem is :mid_seam } else { problem == :duplicate_service(service.name) }
@@ -101,6 +104,7 @@ pub fn Torch.register(
 
 // Replaces what's left of the plan, and keeps the counters. If it fails, nothing changes.
 pub fn Torch.load(edit self, seams: [Seam]) fails Problem {
+  claim never panics
   claim succeeds == (old @ledger).can_load(seams)
   claim if fails problem {
     @ledger == old @ledger and @ledger.explains_load(problem, seams)
@@ -118,6 +122,7 @@ pub fn Torch.load(edit self, seams: [Seam]) fails Problem {
 // The breaks to come, in order, if each seam takes its planned time and each action succeeds. It
 // fails if the actual arc times have left no way to weld the rest of the plan.
 pub fn Torch.planned_breaks(self) -> List<PlannedBreak> fails Problem {
+  claim never panics
   claim succeeds == @ledger.plan_works()
   claim if fails problem {
     problem is :refused(refusal)
@@ -227,6 +232,7 @@ pub fn Torch.run_breaks(edit self) -> List<Report> fails Problem uses tasks {
 // Starts the next seam, unless a break is due or has failed, or the actual arc times have left no
 // way to weld the rest of the plan.
 pub fn Torch.start_seam(edit self) -> Bead fails Problem {
+  claim never panics
   claim succeeds == (old @ledger).is_ready()
   claim if fails problem { @ledger == old @ledger and @ledger.explains_start(problem) }
   claim if succeeds {
@@ -253,6 +259,7 @@ pub fn Torch.start_seam(edit self) -> Bead fails Problem {
 // bead is a panic, since it would end this seam while its arc is still on.
 pub fn Torch.finish_seam(edit self, take bead: Bead, actual: ArcTime) {
   require @is_welding() and @owns(bead)
+  claim never panics
   claim not @is_welding()
     and @ledger.timeline == old @ledger.timeline
     and @ledger.boundary == old @ledger.boundary + 1
@@ -274,6 +281,7 @@ pub fn Torch.seams_left(self) -> [Seam] { @ledger.timeline.seams[@ledger.boundar
 
 // Returns none if no service has that name.
 pub fn Torch.counter(self, service: Str) -> Counter? {
+  claim never panics
   claim (result is not none) == @ledger.has_service(service)
   claim every track in @ledger.tracks {
     if track.schedule.service.name == service { result == track.counter }
