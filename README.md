@@ -60,6 +60,7 @@ Breaks
 - No break starts more than its tolerance before it's due, unless it's the retry of one that failed.
 - `run_breaks` runs a service's action exactly when it has failed, it has reached its interval, or that service can finish the plan with a break here and not without one. Those actions run once each, in the order they were registered, and each gets one report.
 - `planned_breaks` lists each break to come once, in order, and no others. It fails exactly when the rest of the plan can't be welded.
+- No placing that finishes the plan gives a service fewer breaks than `planned_breaks` lists.
 
 Counters
 - Finishing a seam adds its exact actual time to every counter, up to the largest Duration, and `counter` gives the named service's own.
@@ -85,7 +86,6 @@ No index, sum or conversion in the package can panic. `register`, `load`, `plann
 - They see an action's outcome through `Actions.run`, a one-line function that can't alter it. No code outside actions.stet can call an action in any other way once it's registered. That `run` calls the action at the given index, just once, is only tested.
 
 ## What's only tested
-- Leaving each break as late as it can go gives a plan the fewest breaks.
 - The wording of reports and problems, and which problem `start_seam` gives when several are true.
 - `with_torch` gives its work a new torch, and passes on its result or failure.
 - A torch from `Torch.new` tells its own bead from any other.
