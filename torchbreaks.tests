@@ -210,3 +210,41 @@ test "with_torch passes on its work's result or failure" {
   expect with_torch((edit torch) => torch.run_breaks().size) == 0
   expect with_torch((edit torch) => weld_as_planned(edit torch)) fails :no_seam_left
 }
+
+fn service_spare_torch() -> Outcome {
+  with_torch((edit spare) => {
+    spare.register(clean, () => Station.run("spare"), Counter { arc: 100s })
+    _ = spare.run_breaks()
+  }) catch problem {
+    panic("{problem}")
+  }
+
+  :failed("swapped")
+}
+
+test "an action that services another torch is still judged by its own outcome" {
+  with_torch((edit torch) => {
+    torch.register(clean, () => service_spare_torch(), Counter { arc: 100s })
+    expect torch.run_breaks().map(report => report.outcome) == [:failed("swapped")]
+    expect torch.counter("clean") == Counter { arc: 100s, has_failed: true }
+  })
+
+  expect services_run() == ["spare"]
+}
+
+fn ream_slowly() -> Outcome {
+  _ = tasks.sleep(10s)
+  if tasks.is_canceled() { :failed("cut short") } else { :done }
+}
+
+test "a break that's cut short by a time limit blocks the next seam, and can be run again" {
+  with_torch((edit torch) => {
+    torch.register(clean, () => ream_slowly(), Counter { arc: 100s })
+    torch.load([Seam { name: "tack", planned: 1s }])
+    _ = tasks.within(1s, () => torch.run_breaks())
+    expect weld_as_planned(edit torch) fails :break_failed("clean")
+
+    expect torch.run_breaks().map(report => report.outcome) == [:done]
+    weld_as_planned(edit torch)
+  })
+}
