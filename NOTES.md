@@ -2,6 +2,7 @@
 
 ## Open questions about the spec
 - **Should a refusal that comes from drift stop the cell at once?** Actual arc times can leave a loaded plan with no way to finish, and the seam that's named may be far ahead. For now no seam starts until a plan that works is loaded, such as the seams before the named one.
+- **Should a break leave a margin for a seam that runs over?** For now it goes as late as it can, which takes the fewest breaks. With an interval of 100s, a tolerance of 30s and seams of 80s, 20s and 40s, it comes after the second seam, so any overrun there passes the due time. The first boundary in the window would be safer, and take more breaks. An integrator can get a margin by registering a shorter interval.
 - **May an operator service a torch early, outside the tolerance?** The spec has no such call, so there's none. A torch whose next seam is refused needs shorter or reordered seams.
 - **Should the other breaks at a boundary still run after one fails?** For now they do, since the spec only says that a failure blocks the next seam.
 - **Should `with_torch` give its torch a random id too?** A program that hands a bead from one `with_torch` call to another would then be stopped, as one with several `Torch.new` torches is. But every program would have to grant the package Random, so for now it doesn't.
