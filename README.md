@@ -94,4 +94,4 @@ No index, sum or conversion in the package can panic. `register`, `load`, `plann
 The tests also compare the torch with a search of every placing, and test/long_plan.stet welds a million seams.
 
 ## What's checked at run time
-An interval and a planned time have to be above zero, and a tolerance and an actual time can't be negative. A call that breaks this panics, so check a number from outside with `PositiveArcTime.of` or `ArcTime.of`. `finish_seam` panics if it's given another torch's bead, which `owns` tells you beforehand. It can't tell apart the torches of two `with_torch` calls, so don't pass a bead from one such call to another.
+An interval and a planned time have to be above zero, and a tolerance and an actual time can't be negative. A call that breaks this panics, so check a number from outside with `PositiveArcTime.of` or `ArcTime.of`. `finish_seam` panics if the torch isn't welding, or if it's given another torch's bead, which `owns` tells you beforehand. It can't tell apart the torches of two `with_torch` calls, so don't pass a bead from one such call to another.
