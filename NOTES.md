@@ -1,24 +1,23 @@
 # Notes
 
 ## Open questions about the spec
-- **Should a refusal that comes from drift stop the cell at once?** Actual arc times can leave a loaded plan with no way to finish, and the seam that's named may be far ahead. For now no seam starts until a plan that works is loaded, such as the seams before the named one.
-- **Should a break leave a margin for a seam that runs over?** For now it goes as late as it can, which takes the fewest breaks. With an interval of 100s, a tolerance of 30s and seams of 80s, 20s and 40s, it comes after the second seam, so any overrun there passes the due time. The first boundary in the window would be safer, and take more breaks. An integrator can get a margin by registering a shorter interval.
-- **May an operator service a torch early, outside the tolerance?** The spec has no such call, so there's none. A torch whose next seam is refused needs shorter or reordered seams.
-- **Should the other breaks at a boundary still run after one fails?** For now they do, since the spec only says that a failure blocks the next seam.
-- **Should `with_torch` give its torch a random id too?** A program that hands a bead from one `with_torch` call to another would then be stopped, as one with several `Torch.new` torches is. But every program would have to grant the package Random, so for now it doesn't.
+None.
 
 ## Rules that must always hold
 1. A break never starts in the middle of a bead, and no seam starts during a break.
 2. No seam starts if its planned arc time would take the torch past a service's interval.
-3. A break never comes more than its tolerance before it's due.
-4. A plan is refused only if no placing of its breaks works, and the refusal names the seam that none gets past.
+3. No break comes more than its tolerance early, unless the caller ordered it or it retries a failure. The package never orders one itself.
+4. A plan is refused only if no placing of its breaks works, counting on every standing order, and the refusal names the seam that none gets past.
 5. Every second of actual arc time is counted, and a counter resets only when its own action reports success.
 6. A failed action stays due, and blocks the next seam until it succeeds.
-7. A seam is only ended on the torch that started it, within the limit of the open question on `with_torch`.
+7. A seam is only ended on the torch that started it. The torches of two `with_torch` calls can't be told apart, since a program with one torch needs no access to randomness.
+8. No seam starts while an order for the boundary just before it stands.
+9. Giving the advised orders makes the plan work, and no fewer would.
 
 ## Other rules
-- Rule 3 has one exception: a failed action is due at once, whatever its counter reads, even under a new plan or after a restart with its saved counter.
+- A failed action is due at once, whatever its counter reads, even under a new plan or after a restart with its saved counter. The boundary's other breaks still run.
 - A seam that runs past a due time isn't interrupted. The break runs at the next boundary, even if the rest of the plan is refused, and its report shows the overrun.
+- A refusal that comes from drift stops the cell at once, however far ahead its seam is.
 - A break that falls due exactly at a boundary runs there, even after the last seam. It moves earlier in its window only if that saves the plan.
 - A plan is placed without regard to the next one, so the first seam of the next may be refused.
 - A boundary's actions run in the order they were registered. One service never resets another's counter, so a tip change doesn't count as a cleaning.
@@ -26,6 +25,21 @@
 - A tolerance may be as long as its interval, or longer. Any boundary up to the due time will then do.
 - Services need different names. Seams don't, so a refusal also gives the seam's index.
 - A service can be registered between seams of a loaded plan. If the plan doesn't suit it, the next `start_seam` is refused.
-- `register`, `load`, `run_breaks` and `start_seam` fail with `:mid_seam` while a seam is being welded.
+- `register`, `load`, `run_breaks`, `start_seam`, `order`, `withdraw`, `advice` and `advice_for` fail with `:mid_seam` while a seam is being welded.
 - If several things stop a seam, `start_seam` gives the first of these: a seam is being welded, none is left, an action has failed, the plan is refused, a break is due.
 - During a seam, `planned_breaks` answers as it did just before that seam.
+
+Orders
+- An order names a service and a boundary, from the current one to the one after the last seam. Repeats count as one.
+- An unknown service or a boundary out of range turns down the whole call, and the problem names the first such order. If both are wrong with it, the problem is the unknown service. `load` looks at its orders before it looks at the plan.
+- An order for the loaded plan is accepted even if it leaves that plan refused, and so is a withdrawal. A plan that's loaded with orders is accepted or refused with them counted in.
+- An order stands until its action succeeds or it's withdrawn. Withdrawing one that doesn't stand is turned down, and withdrawing never clears a failure.
+- A new plan drops the orders for later boundaries. Those for the current one carry over to its boundary 0.
+- An ordered break runs once with its boundary's other breaks, whatever its counter reads, and even if the rest of the plan is refused. Its report and its planned break say that it was ordered, even if it was due there anyway.
+- A service that reaches an order without passing its interval needs no break before it.
+
+Advice
+- Advice is the fewest further orders that make the plan work. Of equally few for a service, it takes those whose first is latest, then whose second is latest, and so on.
+- It uses the present counters and changes nothing. It counts on the standing orders, or for a new plan on those that would carry over.
+- If a seam that's still to be welded is longer than some interval, advice fails with a refusal. That names the first such seam, and of the services that it outlasts, the one registered first. Its `due_after` is the whole interval.
+- Advice and standing orders are listed by boundary, then in the order of registration.
