@@ -1,8 +1,8 @@
 // One torch's arc counters and its place in the plan. It decides what may happen next, and runs
 // nothing itself.
 import ./schedule {
-  Placement, Refusal, Schedule, Service, best_due, can_finish, is_last_chance, is_right_refusal,
-  last_chances,
+  Course, Placement, Refusal, Schedule, Service, best_due, can_finish, is_last_chance,
+  is_right_refusal, last_chances,
 }
 import ./timeline { ArcTime, Seam, Timeline }
 
@@ -337,6 +337,10 @@ pub spec fn Track.may_be_serviced(self) -> Bool {
   @counter.has_failed or @schedule.service.interval - @counter.arc <= @schedule.service.tolerance
 }
 
+spec fn Track.course(self, timeline: Timeline) -> Course {
+  Course { service: @schedule.service, timeline }
+}
+
 // When the service falls due on the plan's clock, for a torch that's at this boundary.
 spec fn Track.due(self, timeline: Timeline, boundary: Int) -> Int {
   now = timeline.times.get(boundary) else 0s
@@ -349,24 +353,23 @@ spec fn Track.can_weld(self, timeline: Timeline, boundary: Int) -> Bool {
   claim if result {
     every goal in 0..timeline.times.size { @can_get_to(timeline, boundary, goal) }
   } by {
-    schedule.finishes_by_best_due(@schedule.service, timeline, boundary, @due(timeline, boundary))
+    schedule.finishes_by_best_due(@course(timeline), boundary, @due(timeline, boundary))
   }
 
   0 <= boundary < timeline.times.size
-    and can_finish(@schedule.service, timeline, boundary, @due(timeline, boundary))
+    and can_finish(@course(timeline), boundary, @due(timeline, boundary))
 }
 
 // The same, but only as far as the boundary `goal`.
 spec fn Track.can_get_to(self, timeline: Timeline, boundary: Int, goal: Int) -> Bool {
   0 <= goal < timeline.times.size
-    and best_due(@schedule.service, timeline, boundary, @due(timeline, boundary))
+    and best_due(@course(timeline), boundary, @due(timeline, boundary))
       >= timeline.times[goal].micros()
 }
 
 // A break is put off for as long as the plan can still be finished.
 pub spec fn Track.needs_break(self, timeline: Timeline, boundary: Int) -> Bool {
-  @must_be_serviced()
-    or is_last_chance(@schedule.service, timeline, boundary, @due(timeline, boundary))
+  @must_be_serviced() or is_last_chance(@course(timeline), boundary, @due(timeline, boundary))
 }
 
 // Whether every service has some placing of its breaks that finishes the plan.
@@ -401,13 +404,7 @@ pub spec fn is_first_refusal(
 ) -> Bool {
   (every track in tracks { track.can_get_to(timeline, boundary, refusal.seam_index) })
     and any index, track in tracks {
-      is_right_refusal(
-        refusal,
-        track.schedule.service,
-        timeline,
-        boundary,
-        track.due(timeline, boundary),
-      )
+      is_right_refusal(refusal, track.course(timeline), boundary, track.due(timeline, boundary))
         and every earlier in 0..index {
           tracks[earlier].can_get_to(timeline, boundary, refusal.seam_index + 1)
         }
@@ -449,7 +446,7 @@ pub spec fn Ledger.explains_start(self, problem: Problem) -> Bool {
 
 // The boundaries of this service's breaks to come, if all goes as planned.
 pub spec fn Ledger.breaks_of(self, track: Track) -> [Int] {
-  last_chances(track.schedule.service, @timeline, @boundary, track.due(@timeline, @boundary))
+  last_chances(track.course(@timeline), @boundary, track.due(@timeline, @boundary))
 }
 
 pub spec fn Ledger.is_planned(self, planned: PlannedBreak) -> Bool {

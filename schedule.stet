@@ -36,7 +36,7 @@ pub type Schedule {
   pub readonly timeline: Timeline,
   stops: List<Size>,
 }
-  claim are_stops(@service, @timeline, @stops, 0)
+  claim are_stops(@course(), @stops, 0)
 
 pub fn Schedule.new(service: Service, timeline: Timeline) -> Schedule {
   claim result.service == service and result.timeline == timeline
@@ -44,7 +44,7 @@ pub fn Schedule.new(service: Service, timeline: Timeline) -> Schedule {
   var stops = List<Size>()
   for boundary in reverse 0..timeline.times.size {
     // A stop depends only on later ones, so working backward settles each in turn.
-    invariant are_stops(service, timeline, stops, boundary)
+    invariant are_stops(Course { service, timeline }, stops, boundary)
     invariant every stop in stops { stop >= boundary }
 
     due = timeline.times[boundary] + service.interval
@@ -62,12 +62,12 @@ pub fn Schedule.next_break(self, boundary: Size, left: ArcTime) -> Placement {
 
   spec due = @timeline.times[boundary].micros() + left.micros()
   claim (result is :unneeded) == (due > @timeline.total().micros())
-  claim (result is :impossible) == not can_finish(@service, @timeline, boundary, due)
+  claim (result is :impossible) == not can_finish(@course(), boundary, due)
   claim if result is :at(stop) {
     boundary <= stop < @timeline.times.size
-      and is_in_window(@service, @timeline, stop, due)
-      and can_finish_after(@service, @timeline, stop)
-      and is_last_chance(@service, @timeline, stop, due)
+      and is_in_window(@course(), stop, due)
+      and can_finish_after(@course(), stop)
+      and is_last_chance(@course(), stop, due)
   }
 
   place(@service, @timeline, @stops, boundary, @timeline.times[boundary] + left)
@@ -78,16 +78,16 @@ pub fn Schedule.breaks(self, boundary: Size, left: ArcTime) -> List<Size> {
   require boundary < @timeline.times.size
 
   spec first_due = @timeline.times[boundary].micros() + left.micros()
-  proved require can_finish(@service, @timeline, boundary, first_due)
-  spec all = last_chances(@service, @timeline, boundary, first_due)
+  proved require can_finish(@course(), boundary, first_due)
+  spec all = last_chances(@course(), boundary, first_due)
   claim result == all
 
   var breaks = List<Size>(), next = @next_break(boundary, left)
   spec var due = first_due
   for at in boundary..@timeline.times.size {
-    invariant breaks + last_chances(@service, @timeline, at, due) == all
+    invariant breaks + last_chances(@course(), at, due) == all
     invariant if next is :at(stop) {
-      at <= stop and is_last_chance(@service, @timeline, stop, due)
+      at <= stop and is_last_chance(@course(), stop, due)
     } else {
       due > @timeline.total().micros()
     }
@@ -95,7 +95,7 @@ pub fn Schedule.breaks(self, boundary: Size, left: ArcTime) -> List<Size> {
     if next != :at(at) { continue }
     breaks.push(at)
     next = @next_break(at, @service.interval)
-    spec due = @timeline.times[at].micros() + @service.interval.micros()
+    spec due = @course().next_due(at)
   }
 
   breaks
@@ -107,14 +107,12 @@ pub fn Schedule.refusal(self, boundary: Size, left: ArcTime) -> Refusal? {
 
   spec first_due = @timeline.times[boundary].micros() + left.micros()
   claim (result is none) == (@next_break(boundary, left) is not :impossible)
-  claim if result is some(refusal) {
-    is_right_refusal(refusal, @service, @timeline, boundary, first_due)
-  }
+  claim if result is some(refusal) { is_right_refusal(refusal, @course(), boundary, first_due) }
 
   if @next_break(boundary, left) is not :impossible { return none }
 
-  proof finishes_by_best_due(@service, @timeline, boundary, first_due)
-  proof never_stops_at_end(@service, @timeline, boundary, first_due)
+  proof finishes_by_best_due(@course(), boundary, first_due)
+  proof never_stops_at_end(@course(), boundary, first_due)
   due = @furthest_due(boundary, left)
   seam_index = @timeline.times.partition_point(time => time <= due) - 1
   Refusal {
@@ -130,8 +128,7 @@ pub fn Schedule.refusal(self, boundary: Size, left: ArcTime) -> Refusal? {
 fn Schedule.furthest_due(self, boundary: Size, left: ArcTime) -> Duration {
   proved require boundary < @timeline.times.size, left <= @service.interval
 
-  spec best =
-    best_due(@service, @timeline, boundary, @timeline.times[boundary].micros() + left.micros())
+  spec best = best_due(@course(), boundary, @timeline.times[boundary].micros() + left.micros())
   proved require best <= @timeline.total().micros()
   claim result.micros() == best
 
@@ -141,14 +138,14 @@ fn Schedule.furthest_due(self, boundary: Size, left: ArcTime) -> Duration {
   var pending = Deque<Duration>()
   pending.push_back(furthest)
   for passed, time in @timeline.times[boundary..] {
-    invariant will_find(best, @service, @timeline, boundary + passed, pending.items(), furthest)
+    invariant will_find(best, @course(), boundary + passed, pending.items(), furthest)
     invariant every later in @timeline.times[boundary + passed..] {
       furthest <= later + @service.interval
     }
 
     while pending.first() is some(due) and due < time {
       decreases pending.size
-      invariant will_find(best, @service, @timeline, boundary + passed, pending.items(), furthest)
+      invariant will_find(best, @course(), boundary + passed, pending.items(), furthest)
 
       _ = pending.pop_front()
     }
@@ -171,14 +168,15 @@ fn place(
   earliest: Size,
   due: Duration,
 ) -> Placement {
-  proved require are_stops(service, timeline, stops, earliest)
+  spec course = Course { service, timeline }
+  proved require are_stops(course, stops, earliest)
   claim (result is :unneeded) == (due > timeline.total())
-  claim (result is :impossible) == not can_finish(service, timeline, earliest, due.micros())
+  claim (result is :impossible) == not can_finish(course, earliest, due.micros())
   claim if result is :at(stop) {
     earliest <= stop < timeline.times.size
-      and is_in_window(service, timeline, stop, due.micros())
-      and can_finish_after(service, timeline, stop)
-      and is_last_chance(service, timeline, stop, due.micros())
+      and is_in_window(course, stop, due.micros())
+      and can_finish_after(course, stop)
+      and is_last_chance(course, stop, due.micros())
   }
 
   if due > timeline.total() { return :unneeded }
@@ -191,129 +189,113 @@ fn place(
 
 // The claims use these definitions. Their times are exact counts of microseconds.
 
+// What one service has to get through.
+pub spec data Course { service: Service, timeline: Timeline }
+
+pub spec fn Schedule.course(self) -> Course { Course { service: @service, timeline: @timeline } }
+
+// How many boundaries there are, the time of one, and the time of the last.
+pub spec fn Course.size(self) -> Int { @timeline.times.size }
+
+pub spec fn Course.time(self, boundary: Int) -> Int {
+  (@timeline.times.get(boundary) else 0s).micros()
+}
+
+pub spec fn Course.end(self) -> Int { @timeline.total().micros() }
+
+// When the service next falls due, after a break at this boundary.
+pub spec fn Course.next_due(self, boundary: Int) -> Int {
+  @time(boundary) + @service.interval.micros()
+}
+
 // Whether a break at this boundary is neither late nor more than its tolerance early.
-pub spec fn is_in_window(service: Service, timeline: Timeline, boundary: Int, due: Int) -> Bool {
-  0 <= boundary < timeline.times.size
-    and 0 <= due - timeline.times[boundary].micros() <= service.tolerance.micros()
+pub spec fn is_in_window(course: Course, boundary: Int, due: Int) -> Bool {
+  0 <= boundary < course.size()
+    and 0 <= due - course.time(boundary) <= course.service.tolerance.micros()
 }
 
 // Whether some placing of breaks, from `earliest` on, puts each in its window until the plan ends.
-pub spec fn can_finish(service: Service, timeline: Timeline, earliest: Int, due: Int) -> Bool {
-  decreases timeline.times.size - earliest
+pub spec fn can_finish(course: Course, earliest: Int, due: Int) -> Bool {
+  decreases course.size() - earliest
 
-  due > timeline.total().micros() or any boundary in earliest..timeline.times.size {
-    is_in_window(service, timeline, boundary, due)
-      and can_finish(
-        service,
-        timeline,
-        boundary + 1,
-        timeline.times[boundary].micros() + service.interval.micros(),
-      )
+  due > course.end() or any boundary in earliest..course.size() {
+    is_in_window(course, boundary, due)
+      and can_finish(course, boundary + 1, course.next_due(boundary))
   }
 }
 
 // The same, once a break has been taken at `stop`.
-pub spec fn can_finish_after(service: Service, timeline: Timeline, stop: Int) -> Bool {
-  0 <= stop < timeline.times.size
-    and can_finish(
-      service,
-      timeline,
-      stop + 1,
-      timeline.times[stop].micros() + service.interval.micros(),
-    )
+pub spec fn can_finish_after(course: Course, stop: Int) -> Bool {
+  0 <= stop < course.size() and can_finish(course, stop + 1, course.next_due(stop))
 }
 
 // Whether the plan can be finished with a break at this boundary, and not without one.
-pub spec fn is_last_chance(service: Service, timeline: Timeline, boundary: Int, due: Int) -> Bool {
-  can_finish(service, timeline, boundary, due)
-    and not can_finish(service, timeline, boundary + 1, due)
+pub spec fn is_last_chance(course: Course, boundary: Int, due: Int) -> Bool {
+  can_finish(course, boundary, due) and not can_finish(course, boundary + 1, due)
 }
 
 // The boundaries from this one on that get a break, if each break is left until its last chance.
-pub spec fn last_chances(service: Service, timeline: Timeline, boundary: Int, due: Int) -> [Int] {
-  decreases timeline.times.size - boundary
-  claim every stop in result { boundary <= stop < timeline.times.size }
+pub spec fn last_chances(course: Course, boundary: Int, due: Int) -> [Int] {
+  decreases course.size() - boundary
+  claim every stop in result { boundary <= stop < course.size() }
   claim every j in 0..result.size {
     every i in 0..j { result[i] < result[j] }
   }
 
-  if not (0 <= boundary < timeline.times.size) { return [] }
-  if not is_last_chance(service, timeline, boundary, due) {
-    return last_chances(service, timeline, boundary + 1, due)
-  }
+  if not (0 <= boundary < course.size()) { return [] }
+  if not is_last_chance(course, boundary, due) { return last_chances(course, boundary + 1, due) }
 
-  next_due = timeline.times[boundary].micros() + service.interval.micros()
-  [boundary] + last_chances(service, timeline, boundary + 1, next_due)
+  [boundary] + last_chances(course, boundary + 1, course.next_due(boundary))
 }
 
 // The latest that any placing of breaks, from `earliest` on, can make the service fall due. It
 // tries each boundary both with and without a break.
-pub spec fn best_due(service: Service, timeline: Timeline, earliest: Int, due: Int) -> Int {
-  decreases timeline.times.size - earliest
+pub spec fn best_due(course: Course, earliest: Int, due: Int) -> Int {
+  decreases course.size() - earliest
   claim result >= due
-  claim if 0 <= earliest < timeline.times.size and due < timeline.times[earliest].micros() {
-    result == due
-  }
+  claim if 0 <= earliest < course.size() and due < course.time(earliest) { result == due }
 
-  if earliest >= timeline.times.size { return due }
-  without_break = best_due(service, timeline, earliest + 1, due)
-  if not is_in_window(service, timeline, earliest, due) { return without_break }
+  if earliest >= course.size() { return due }
+  without_break = best_due(course, earliest + 1, due)
+  if not is_in_window(course, earliest, due) { return without_break }
 
-  next_due = timeline.times[earliest].micros() + service.interval.micros()
-  max(without_break, best_due(service, timeline, earliest + 1, next_due))
+  max(without_break, best_due(course, earliest + 1, course.next_due(earliest)))
 }
 
 // Whether the refusal names the seam in which the best placing runs out, and says how far into it.
 // So some placing gets to that seam, and none gets past it.
-pub spec fn is_right_refusal(
-  refusal: Refusal,
-  service: Service,
-  timeline: Timeline,
-  boundary: Int,
-  due: Int,
-) -> Bool {
-  refusal.service == service
-    and boundary <= refusal.seam_index < timeline.seams.size
-    and refusal.seam == timeline.seams[refusal.seam_index]
+pub spec fn is_right_refusal(refusal: Refusal, course: Course, boundary: Int, due: Int) -> Bool {
+  refusal.service == course.service
+    and boundary <= refusal.seam_index < course.timeline.seams.size
+    and refusal.seam == course.timeline.seams[refusal.seam_index]
     and refusal.due_after < refusal.seam.planned
-    and timeline.times[refusal.seam_index].micros() + refusal.due_after.micros()
-      == best_due(service, timeline, boundary, due)
+    and course.time(refusal.seam_index) + refusal.due_after.micros()
+      == best_due(course, boundary, due)
 }
 
 // The two searches agree on whether a plan can be finished.
-pub proof fn finishes_by_best_due(service: Service, timeline: Timeline, earliest: Int, due: Int) {
-  decreases timeline.times.size - earliest
-  claim can_finish(service, timeline, earliest, due)
-    == (best_due(service, timeline, earliest, due) > timeline.total().micros())
+pub proof fn finishes_by_best_due(course: Course, earliest: Int, due: Int) {
+  decreases course.size() - earliest
+  claim can_finish(course, earliest, due) == (best_due(course, earliest, due) > course.end())
 
-  if earliest < timeline.times.size {
-    finishes_by_best_due(service, timeline, earliest + 1, due)
+  if earliest < course.size() {
+    finishes_by_best_due(course, earliest + 1, due)
     if earliest >= 0 {
-      finishes_by_best_due(
-        service,
-        timeline,
-        earliest + 1,
-        timeline.times[earliest].micros() + service.interval.micros(),
-      )
+      finishes_by_best_due(course, earliest + 1, course.next_due(earliest))
     }
   }
 }
 
 // A service that falls due at the last boundary can have its break there, so a refusal always has a
 // seam to name.
-proof fn never_stops_at_end(service: Service, timeline: Timeline, earliest: Int, due: Int) {
-  require 0 <= earliest < timeline.times.size
-  decreases timeline.times.size - earliest
-  claim best_due(service, timeline, earliest, due) != timeline.total().micros()
+proof fn never_stops_at_end(course: Course, earliest: Int, due: Int) {
+  require 0 <= earliest < course.size()
+  decreases course.size() - earliest
+  claim best_due(course, earliest, due) != course.end()
 
-  if earliest + 1 < timeline.times.size {
-    never_stops_at_end(service, timeline, earliest + 1, due)
-    never_stops_at_end(
-      service,
-      timeline,
-      earliest + 1,
-      timeline.times[earliest].micros() + service.interval.micros(),
-    )
+  if earliest + 1 < course.size() {
+    never_stops_at_end(course, earliest + 1, due)
+    never_stops_at_end(course, earliest + 1, course.next_due(earliest))
   }
 }
 
@@ -321,8 +303,7 @@ proof fn never_stops_at_end(service: Service, timeline: Timeline, earliest: Int,
 // that one of the pending due times leads to.
 spec fn will_find(
   best: Int,
-  service: Service,
-  timeline: Timeline,
+  course: Course,
   earliest: Int,
   pending: [Duration],
   furthest: Duration,
@@ -330,20 +311,20 @@ spec fn will_find(
   pending.is_sorted()
     and furthest.micros() <= best
     and (every due in pending {
-      due <= furthest and best_due(service, timeline, earliest, due.micros()) <= best
+      due <= furthest and best_due(course, earliest, due.micros()) <= best
     })
     and (furthest.micros() == best
-      or any due in pending { best_due(service, timeline, earliest, due.micros()) == best })
+      or any due in pending { best_due(course, earliest, due.micros()) == best })
 }
 
 // Whether the list is last first, has only boundaries that can take a break, and has all of those
 // from `earliest` on.
-spec fn are_stops(service: Service, timeline: Timeline, stops: [Size], earliest: Int) -> Bool {
+spec fn are_stops(course: Course, stops: [Size], earliest: Int) -> Bool {
   (every i in 0..stops.size {
     every j in 0..i { stops[j] > stops[i] }
   })
-    and (every stop in stops { can_finish_after(service, timeline, stop) })
-    and every boundary in earliest..timeline.times.size {
-      if can_finish_after(service, timeline, boundary) { stops.has(boundary) }
+    and (every stop in stops { can_finish_after(course, stop) })
+    and every boundary in earliest..course.size() {
+      if can_finish_after(course, boundary) { stops.has(boundary) }
     }
 }
