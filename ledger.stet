@@ -1,7 +1,8 @@
 // One torch's arc counters and its place in the plan. It decides what may happen next, and runs
 // nothing itself.
+import ./orders { Orders }
 import ./schedule {
-  Course, Placement, Refusal, Schedule, Service, best_due, can_finish, is_last_chance,
+  Course, Placement, Refusal, Schedule, Service, best_due, can_finish, falls_due, is_last_chance,
   is_right_refusal, last_chances,
 }
 import ./timeline { ArcTime, Seam, Timeline }
@@ -154,7 +155,7 @@ pub fn Ledger.register(edit self, service: Service, counter: Counter) fails Prob
 
   if @activity is :welding { fail :mid_seam }
   if @counter(service.name) is not none { fail :duplicate_service(service.name) }
-  @tracks.push(Track { schedule: Schedule.new(service, @timeline), counter })
+  @tracks.push(Track { schedule: Schedule.new(service, @timeline, Orders.empty()), counter })
 }
 
 pub fn Ledger.counter(self, name: Str) -> Counter? {
@@ -171,7 +172,7 @@ pub fn Ledger.load(edit self, seams: [Seam]) fails Problem {
   if @activity is :welding { fail :mid_seam }
   timeline = Timeline.of(seams) else fail :plan_too_long
   tracks = @tracks.map(track => Track {
-    schedule: Schedule.new(track.schedule.service, timeline),
+    schedule: Schedule.new(track.schedule.service, timeline, Orders.empty()),
     counter: track.counter,
   })
 
@@ -338,14 +339,13 @@ pub spec fn Track.may_be_serviced(self) -> Bool {
 }
 
 spec fn Track.course(self, timeline: Timeline) -> Course {
-  Course { service: @schedule.service, timeline }
+  Course { service: @schedule.service, timeline, orders: @schedule.orders }
 }
 
 // When the service falls due on the plan's clock, for a torch that's at this boundary.
 spec fn Track.due(self, timeline: Timeline, boundary: Int) -> Int {
-  now = timeline.times.get(boundary) else 0s
   left = if @must_be_serviced() { 0s } else { @schedule.service.interval - @counter.arc }
-  now.micros() + left.micros()
+  falls_due(timeline, @schedule.orders, boundary, left)
 }
 
 // Whether some placing of this service's breaks gets from the boundary to the end of the plan.

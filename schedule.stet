@@ -4,6 +4,10 @@
 // A break goes at the last boundary in its window from which the rest of the plan can still be
 // welded. The very last one in the window won't always do, since it also moves the next window,
 // perhaps into the middle of a long seam.
+//
+// An order makes the service fall due at its boundary, if it isn't due sooner. The break then goes
+// right there, since an earlier one would leave it due at the same time.
+import ./orders { Orders }
 import ./timeline { ArcTime, PositiveArcTime, Seam, Timeline }
 
 // A service falls due after `interval` of arc time, and may be done up to `tolerance` before that.
@@ -29,38 +33,42 @@ Refusal is Shown {
 }
 
 // `stops` has the boundaries, last first, after whose break the rest of the plan can be welded.
-// That depends only on the planned times of later seams, so it stays true whatever the earlier
-// ones really took, and placing a break again after each seam is one binary search.
+// That depends only on later seams and orders, so it stays true whatever the earlier seams really
+// took, and placing a break again after each seam is one binary search.
+//
+// A question about a boundary only looks at the orders after it. An order for that boundary itself
+// is given as having no time left.
 pub type Schedule {
   pub readonly service: Service,
   pub readonly timeline: Timeline,
+  pub readonly orders: Orders,
   stops: List<Size>,
 }
   claim are_stops(@course(), @stops, 0)
 
-pub fn Schedule.new(service: Service, timeline: Timeline) -> Schedule {
-  claim result.service == service and result.timeline == timeline
+pub fn Schedule.new(service: Service, timeline: Timeline, orders: Orders) -> Schedule {
+  claim result.service == service and result.timeline == timeline and result.orders == orders
 
   var stops = List<Size>()
   for boundary in reverse 0..timeline.times.size {
     // A stop depends only on later ones, so working backward settles each in turn.
-    invariant are_stops(Course { service, timeline }, stops, boundary)
+    invariant are_stops(Course { service, timeline, orders }, stops, boundary)
     invariant every stop in stops { stop >= boundary }
 
-    due = timeline.times[boundary] + service.interval
-    if place(service, timeline, stops, boundary + 1, due) is not :impossible {
+    due = due_time(timeline, orders, boundary, service.interval)
+    if place(service, timeline, orders, stops, boundary + 1, due) is not :impossible {
       stops.push(boundary)
     }
   }
 
-  Schedule { service, timeline, stops }
+  Schedule { service, timeline, orders, stops }
 }
 
 // Places the next break for a torch that's at `boundary`, with `left` to go until it's due.
 pub fn Schedule.next_break(self, boundary: Size, left: ArcTime) -> Placement {
   require boundary < @timeline.times.size
 
-  spec due = @timeline.times[boundary].micros() + left.micros()
+  spec due = falls_due(@timeline, @orders, boundary, left)
   claim (result is :unneeded) == (due > @timeline.total().micros())
   claim (result is :impossible) == not can_finish(@course(), boundary, due)
   claim if result is :at(stop) {
@@ -70,14 +78,21 @@ pub fn Schedule.next_break(self, boundary: Size, left: ArcTime) -> Placement {
       and is_last_chance(@course(), stop, due)
   }
 
-  place(@service, @timeline, @stops, boundary, @timeline.times[boundary] + left)
+  place(
+    @service,
+    @timeline,
+    @orders,
+    @stops,
+    boundary,
+    due_time(@timeline, @orders, boundary, left),
+  )
 }
 
 // The boundaries of all the breaks to come, if each seam takes its planned time.
 pub fn Schedule.breaks(self, boundary: Size, left: ArcTime) -> List<Size> {
   require boundary < @timeline.times.size
 
-  spec first_due = @timeline.times[boundary].micros() + left.micros()
+  spec first_due = falls_due(@timeline, @orders, boundary, left)
   proved require can_finish(@course(), boundary, first_due)
   spec all = last_chances(@course(), boundary, first_due)
   claim result == all
@@ -105,7 +120,7 @@ pub fn Schedule.breaks(self, boundary: Size, left: ArcTime) -> List<Size> {
 pub fn Schedule.refusal(self, boundary: Size, left: ArcTime) -> Refusal? {
   require boundary < @timeline.times.size, left <= @service.interval
 
-  spec first_due = @timeline.times[boundary].micros() + left.micros()
+  spec first_due = falls_due(@timeline, @orders, boundary, left)
   claim (result is none) == (@next_break(boundary, left) is not :impossible)
   claim if result is some(refusal) { is_right_refusal(refusal, @course(), boundary, first_due) }
 
@@ -128,19 +143,19 @@ pub fn Schedule.refusal(self, boundary: Size, left: ArcTime) -> Refusal? {
 fn Schedule.furthest_due(self, boundary: Size, left: ArcTime) -> Duration {
   proved require boundary < @timeline.times.size, left <= @service.interval
 
-  spec best = best_due(@course(), boundary, @timeline.times[boundary].micros() + left.micros())
+  spec best = best_due(@course(), boundary, falls_due(@timeline, @orders, boundary, left))
   proved require best <= @timeline.total().micros()
   claim result.micros() == best
 
-  var furthest = @timeline.times[boundary] + left
+  var furthest = due_time(@timeline, @orders, boundary, left)
 
   // The due times that some placing leads to, and that haven't passed, earliest first.
   var pending = Deque<Duration>()
   pending.push_back(furthest)
   for passed, time in @timeline.times[boundary..] {
     invariant will_find(best, @course(), boundary + passed, pending.items(), furthest)
-    invariant every later in @timeline.times[boundary + passed..] {
-      furthest <= later + @service.interval
+    invariant every later in boundary + passed..@timeline.times.size {
+      furthest.micros() <= @course().next_due(later)
     }
 
     while pending.first() is some(due) and due < time {
@@ -152,7 +167,7 @@ fn Schedule.furthest_due(self, boundary: Size, left: ArcTime) -> Duration {
 
     nearest = pending.first() else break
     if nearest - time <= @service.tolerance {
-      furthest = time + @service.interval
+      furthest = due_time(@timeline, @orders, boundary + passed, @service.interval)
       pending.push_back(furthest)
     }
   }
@@ -160,15 +175,29 @@ fn Schedule.furthest_due(self, boundary: Size, left: ArcTime) -> Duration {
   furthest
 }
 
+// When the service falls due on the plan's clock, if it has `left` to go at this boundary.
+pub fn due_time(timeline: Timeline, orders: Orders, boundary: Size, left: ArcTime) -> Duration {
+  proved require boundary < timeline.times.size
+  claim result.micros() == min(falls_due(timeline, orders, boundary, left), 1 << 60)
+
+  due = timeline.times[boundary] + left
+  if orders.first_after(boundary) is some(ordered) and ordered < timeline.times.size {
+    return min(due, timeline.times[ordered])
+  }
+
+  due
+}
+
 // Chooses the last of the stops in a break's window, leaving out those before `earliest`.
 fn place(
   service: Service,
   timeline: Timeline,
+  orders: Orders,
   stops: [Size],
   earliest: Size,
   due: Duration,
 ) -> Placement {
-  spec course = Course { service, timeline }
+  spec course = Course { service, timeline, orders }
   proved require are_stops(course, stops, earliest)
   claim (result is :unneeded) == (due > timeline.total())
   claim (result is :impossible) == not can_finish(course, earliest, due.micros())
@@ -190,9 +219,11 @@ fn place(
 // The claims use these definitions. Their times are exact counts of microseconds.
 
 // What one service has to get through.
-pub spec data Course { service: Service, timeline: Timeline }
+pub spec data Course { service: Service, timeline: Timeline, orders: Orders }
 
-pub spec fn Schedule.course(self) -> Course { Course { service: @service, timeline: @timeline } }
+pub spec fn Schedule.course(self) -> Course {
+  Course { service: @service, timeline: @timeline, orders: @orders }
+}
 
 // How many boundaries there are, the time of one, and the time of the last.
 pub spec fn Course.size(self) -> Int { @timeline.times.size }
@@ -205,7 +236,29 @@ pub spec fn Course.end(self) -> Int { @timeline.total().micros() }
 
 // When the service next falls due, after a break at this boundary.
 pub spec fn Course.next_due(self, boundary: Int) -> Int {
-  @time(boundary) + @service.interval.micros()
+  falls_due(@timeline, @orders, boundary, @service.interval)
+}
+
+// When the service falls due, if it has `left` to go at this boundary. That's when its time runs
+// out, or at its next order if that comes first.
+pub spec fn falls_due(timeline: Timeline, orders: Orders, boundary: Int, left: ArcTime) -> Int {
+  runs_out = (timeline.times.get(boundary) else 0s).micros() + left.micros()
+  ordered = timeline.times.get(next_order(timeline, orders, boundary)) else return runs_out
+  min(runs_out, ordered.micros())
+}
+
+// The first boundary after this one that has an order, or one that's past the plan's end.
+pub spec fn next_order(timeline: Timeline, orders: Orders, boundary: Int) -> Int {
+  decreases timeline.times.size - boundary
+  claim result > boundary
+  claim result >= timeline.times.size or orders.boundaries.has(result)
+  claim every ordered in orders.boundaries { ordered <= boundary or result <= ordered }
+
+  if boundary + 1 >= timeline.times.size or orders.boundaries.has(boundary + 1) {
+    return boundary + 1
+  }
+
+  next_order(timeline, orders, boundary + 1)
 }
 
 // Whether a break at this boundary is neither late nor more than its tolerance early.

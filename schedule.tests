@@ -1,7 +1,11 @@
-fn schedule_of(interval: Int, tolerance: Int, seconds: [Int]) -> Schedule {
+import ./orders { Order }
+
+fn schedule_of(interval: Int, tolerance: Int, seconds: [Int], ordered: [Int] = []) -> Schedule {
   seams = seconds.map(length => Seam { name: "seam", planned: length * 1s })
   service = Service { name: "clean", interval: interval * 1s, tolerance: tolerance * 1s }
-  Schedule.new(service, Timeline.of(seams) else panic("the seams are short"))
+  orders = ordered.map(boundary => Order { service: "clean", boundary })
+  timeline = Timeline.of(seams) else panic("the seams are short")
+  Schedule.new(service, timeline, Orders.empty().plus("clean", orders))
 }
 
 test "a break that falls due mid-seam moves to the boundary before that seam" {
@@ -64,11 +68,30 @@ test "a refusal partway through a plan has its seam's own name and time" {
     Seam { name: "cap", planned: 60s },
   ]
   service = Service { name: "clean", interval: 100s, tolerance: 30s }
-  schedule = Schedule.new(service, Timeline.of(seams) else panic("the seams are short"))
+  timeline = Timeline.of(seams) else panic("the seams are short")
+  schedule = Schedule.new(service, timeline, Orders.empty())
   expect schedule.refusal(1, 50.5s)
     == Refusal { service, seam_index: 2, seam: seams[2], due_after: 35.5s }
   expect schedule.refusal(2, 31s)
     == Refusal { service, seam_index: 2, seam: seams[2], due_after: 31s }
+}
+
+test "an ordered break goes at its boundary, however early that is, and moves the later ones" {
+  expect schedule_of(100, 10, [60, 70, 20], [1]).breaks(0, 100s) == [1]
+  expect schedule_of(100, 10, [30, 30, 30, 30, 30, 30, 30], [2]).breaks(0, 100s) == [2, 5]
+}
+
+test "a service that reaches an order needs no break before it, even in its window" {
+  expect schedule_of(100, 500, [50, 45, 5, 40], [3]).breaks(0, 100s) == [3]
+  expect schedule_of(100, 10, [50, 45, 6, 40], [3]).breaks(0, 100s) == [2, 3]
+}
+
+test "an order can spoil a plan" {
+  expect schedule_of(100, 10, [50, 45, 90], [1]).refusal(0, 100s)?.due_after == 55s
+}
+
+test "an order that the torch has passed makes no difference" {
+  expect schedule_of(100, 10, [50, 45, 90], [1]).breaks(1, 50s) == [2]
 }
 
 // What a search of every placing finds. `welded` is the most seams that any placing gets through.
