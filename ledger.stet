@@ -1,6 +1,6 @@
 // One torch's arc counters and its place in the plan. It decides what may happen next, and runs
 // nothing itself.
-import ./orders { Orders }
+import ./orders { Order, Orders, is_rising, names }
 import ./schedule {
   Course, Placement, Refusal, Schedule, Service, best_due, can_finish, falls_due, is_last_chance,
   is_right_refusal, last_chances,
@@ -20,6 +20,8 @@ pub type Problem =
   | no_seam_left
   | duplicate_service(Text)
   | plan_too_long
+  | unknown_service(Order)
+  | boundary_out_of_range(Order)
 
 Problem is Shown {
   fn text(self) -> Text {
@@ -31,6 +33,9 @@ Problem is Shown {
       :no_seam_left => "the plan has no seams left"
       :duplicate_service(name) => "\"{name}\" is already registered"
       :plan_too_long => "the plan's arc time is more than a Duration can hold"
+      :unknown_service(order) => "can't order {order}, since no service has that name"
+      :boundary_out_of_range(order) =>
+        "can't order {order}, since the plan has no such boundary left"
     }
   }
 }
@@ -48,8 +53,14 @@ pub unique type Break { pub readonly track_index: Size } must finish
 pub type Outcome = done | failed(Text)
 
 // One run of a service's action. `arc` is what its counter read, which is more than the interval
-// if the seam before it ran over.
-pub data Report { service: Text, boundary: Size, arc: ArcTime, outcome: Outcome }
+// if the seam before it ran over. `is_ordered` says whether an order stood for it.
+pub data Report {
+  service: Text,
+  boundary: Size,
+  arc: ArcTime,
+  outcome: Outcome,
+  is_ordered: Bool = false,
+}
 
 Report is Shown {
   fn text(self) -> Text {
@@ -58,19 +69,22 @@ Report is Shown {
       :failed(reason) => "failed: {reason}"
     }
 
-    "{@service} at boundary {@boundary}, after {@arc} of arc: {ending}"
+    ordered = if @is_ordered { ", as ordered" } else { "" }
+    "{@service} at boundary {@boundary}{ordered}, after {@arc} of arc: {ending}"
   }
 }
 
 // Boundary i comes just before the plan's seam i, and the last comes after its last seam.
-pub data PlannedBreak { service: Text, boundary: Size }
+pub data PlannedBreak { service: Text, boundary: Size, is_ordered: Bool = false }
 
-// One service's schedule for the loaded plan, and its counter.
-pub data Track { schedule: Schedule, counter: Counter }
+// One service's schedule for the loaded plan, and its counter. `is_ordered` says whether an order
+// stands for the boundary that the torch is at. The schedule's orders only count after that one, so
+// running an ordered break doesn't have to work out the schedule again.
+pub data Track { schedule: Schedule, counter: Counter, is_ordered: Bool = false }
 
-// The arc time until the service is due. One that has failed or been overrun is due now.
+// The arc time until the service is due. One that's ordered, has failed or was overrun is due now.
 fn Track.left(self) -> ArcTime {
-  if @counter.has_failed or @counter.arc >= @schedule.service.interval { return 0s }
+  if @is_ordered or @counter.has_failed or @counter.arc >= @schedule.service.interval { return 0s }
   @schedule.service.interval - @counter.arc
 }
 
@@ -86,6 +100,41 @@ fn Track.is_due(self, boundary: Size) -> Bool {
   claim result == @needs_break(@schedule.timeline, boundary)
 
   @left() == 0s or @next_break(boundary) == :at(boundary)
+}
+
+// Whether an order stands for this boundary, for a torch that's at `here`.
+fn Track.has_order(self, here: Size, boundary: Int) -> Bool {
+  claim result == @stands(here, boundary)
+
+  if boundary == here { @is_ordered } else { boundary > here and @schedule.orders.has(boundary) }
+}
+
+// The boundaries of the standing orders, earliest first.
+fn Track.ordered_boundaries(self, here: Size) -> List<Int> {
+  claim every boundary: Int { result.has(boundary) == @stands(here, boundary) }
+  claim is_rising(result)
+
+  later = @schedule.orders.boundaries.filter(boundary => boundary > here)
+  if @is_ordered { [Int(here)].list() + later } else { later }
+}
+
+// Adds those of the orders that name this service.
+fn Track.order(edit self, here: Size, orders: [Order]) {
+  proved require every order in orders { order.boundary >= here }
+  claim @counter == old @counter
+    and @schedule.service == old @schedule.service
+    and @schedule.timeline == old @schedule.timeline
+  claim every boundary: Int {
+    @stands(here, boundary)
+      == ((old self).stands(here, boundary) or names(orders, @schedule.service.name, boundary))
+  }
+
+  service = @schedule.service
+  if orders.has(Order { service: service.name, boundary: here }) { @is_ordered = true }
+  if orders.any(order => order.service == service.name and order.boundary > here) {
+    @schedule =
+      Schedule.new(service, @schedule.timeline, @schedule.orders.plus(service.name, orders))
+  }
 }
 
 // Of the services' refusals, returns the first one that names the earliest seam.
@@ -129,6 +178,14 @@ pub type Ledger {
   claim @boundary <= @timeline.seams.size
   claim if @activity is :welding { @boundary < @timeline.seams.size }
   claim every track in @tracks { track.schedule.timeline == @timeline }
+
+  // No seam is welded past an order, and none is for a boundary that the plan doesn't have.
+  claim if @activity is :welding {
+    every track in @tracks { not track.is_ordered }
+  }
+  claim every track in @tracks {
+    every boundary in track.schedule.orders.boundaries { boundary <= @timeline.seams.size }
+  }
 
   // A name in a report or a problem means just one service.
   claim every index, track in @tracks {
@@ -174,12 +231,74 @@ pub fn Ledger.load(edit self, seams: [Seam]) fails Problem {
   tracks = @tracks.map(track => Track {
     schedule: Schedule.new(track.schedule.service, timeline, Orders.empty()),
     counter: track.counter,
+    is_ordered: track.is_ordered,
   })
 
   if first_refusal(tracks, 0) is some(refusal) { fail :refused(refusal) }
   @tracks = tracks
   @timeline = timeline
   @boundary = 0
+}
+
+pub fn Ledger.order(edit self, orders: [Order]) fails Problem {
+  proved require @activity is not :servicing
+  claim @has_only_orders_changed(old self)
+  claim succeeds == (old self).can_order(orders, @boundary, @timeline.seams.size)
+  claim if fails problem {
+    self == old self and @explains_orders(problem, orders, @boundary, @timeline.seams.size)
+  }
+
+  claim if succeeds {
+    every order: Order {
+      @stands(order) == ((old self).stands(order) or orders.has(order))
+    }
+  }
+
+  @check_orders(orders, @boundary, @timeline.seams.size)
+  for edit track in @tracks { track.order(@boundary, orders) }
+}
+
+// Turns the orders down unless each is for a known service, at a boundary from `first` to `last`.
+fn Ledger.check_orders(self, orders: [Order], first: Size, last: Size) fails Problem {
+  proved require @activity is not :servicing
+  claim succeeds == @can_order(orders, first, last)
+  claim if fails problem { @explains_orders(problem, orders, first, last) }
+
+  if @activity is :welding { fail :mid_seam }
+  for order in orders {
+    if @counter(order.service) is none { fail :unknown_service(order) }
+    if not (first <= order.boundary <= last) { fail :boundary_out_of_range(order) }
+  }
+}
+
+pub fn Ledger.standing_orders(self) -> List<Order> {
+  claim every order: Order { result.has(order) == @stands(order) }
+  claim @is_in_running_order(result)
+
+  @listed(@tracks.map(track => track.ordered_boundaries(@boundary)))
+}
+
+// Makes one list of orders from each service's boundaries.
+fn Ledger.listed(self, boundaries: [List<Int>]) -> List<Order> {
+  proved require boundaries.size == @tracks.size, every each in boundaries { is_rising(each) }
+  claim every order in result { @has_service(order.service) }
+  claim every index, track in @tracks {
+    every boundary: Int {
+      names(result, track.schedule.service.name, boundary) == boundaries[index].has(boundary)
+    }
+  }
+
+  claim @is_in_running_order(result)
+
+  var orders = List<Order>()
+  for index, track in @tracks {
+    service = track.schedule.service.name
+    orders.append(boundaries[index].map(boundary => Order { service, boundary }))
+  }
+
+  // The sort is stable, so a boundary's orders stay in the order of registration.
+  orders.sort_by(order => order.boundary)
+  orders
 }
 
 pub fn Ledger.planned_breaks(self) -> List<PlannedBreak> fails Problem {
@@ -206,7 +325,11 @@ pub fn Ledger.planned_breaks(self) -> List<PlannedBreak> fails Problem {
 
     service = track.schedule.service.name
     boundaries = track.schedule.breaks(@boundary, track.left())
-    breaks.append(boundaries.map(boundary => PlannedBreak { service, boundary }))
+    breaks.append(boundaries.map(boundary => PlannedBreak {
+      service,
+      boundary,
+      is_ordered: track.has_order(@boundary, boundary),
+    }))
   }
 
   // The sort is stable, so a boundary's breaks stay in the order that they'll run in.
@@ -268,9 +391,15 @@ pub fn Ledger.finish_seam(edit self, take bead: Bead, actual: ArcTime) {
     @tracks[i].counter == Counter { ..before.counter, arc: before.counter.arc + actual }
   }
 
+  claim @has_orders_of(old self)
+
   Bead { .. } = take bead
-  for edit track in @tracks { track.counter.arc += actual }
   @boundary += 1
+  for edit track in @tracks {
+    track.counter.arc += actual
+    track.is_ordered = track.schedule.orders.has(@boundary)
+  }
+
   @activity = :idle
 }
 
@@ -305,19 +434,26 @@ pub fn Ledger.finish_break(edit self, take started: Break, take outcome: Outcome
     == if old outcome is :done { Counter {} } else { Counter { ..before, has_failed: true } }
   claim result.outcome == old outcome and result.service == @tracks[index].schedule.service.name
   claim result.boundary == @boundary and result.arc == before.arc
+  claim result.is_ordered == (old @tracks)[index].is_ordered
+  claim @tracks[index].is_ordered == (result.is_ordered and old outcome is not :done)
+  claim @tracks[index].schedule == (old @tracks)[index].schedule
   claim @needs_break(index) == (old outcome is not :done)
   claim if (old self).needs_break(index) and (old self).plan_works() { @plan_works() }
 
   Break { track_index } = take started
   edit track = @tracks[track_index]
   arc = track.counter.arc
+  is_ordered = track.is_ordered
   match outcome {
-    :done => track.counter = Counter {}
+    :done => {
+      track.counter = Counter {}
+      track.is_ordered = false
+    }
     :failed(_) => track.counter.has_failed = true
   }
 
   @activity = :idle
-  Report { service: track.schedule.service.name, boundary: @boundary, arc, outcome }
+  Report { service: track.schedule.service.name, boundary: @boundary, arc, outcome, is_ordered }
 }
 
 // The claims use these definitions, which don't call the code that they judge.
@@ -329,13 +465,77 @@ pub spec fn Ledger.has_service(self, name: Str) -> Bool {
   any track in @tracks { track.schedule.service.name == name }
 }
 
-pub spec fn Track.must_be_serviced(self) -> Bool {
-  @counter.has_failed or @counter.arc >= @schedule.service.interval
+// Whether an order stands for this boundary, for a torch that's at `here`.
+pub spec fn Track.stands(self, here: Int, boundary: Int) -> Bool {
+  (boundary == here and @is_ordered)
+    or (boundary > here and @schedule.orders.boundaries.has(boundary))
 }
 
-// A break is either a retry, or at most its tolerance early.
+pub spec fn Ledger.stands(self, order: Order) -> Bool {
+  any track in @tracks {
+    track.schedule.service.name == order.service and track.stands(@boundary, order.boundary)
+  }
+}
+
+pub spec fn Ledger.has_orders_of(self, other: Ledger) -> Bool {
+  every order: Order { @stands(order) == other.stands(order) }
+}
+
+pub spec fn Ledger.has_only_orders_changed(self, before: Ledger) -> Bool {
+  @services() == before.services()
+    and @counters() == before.counters()
+    and @timeline == before.timeline
+    and @boundary == before.boundary
+    and @activity == before.activity
+}
+
+spec fn Ledger.is_valid(self, order: Order, first: Int, last: Int) -> Bool {
+  @has_service(order.service) and first <= order.boundary <= last
+}
+
+// Whether the torch is between seams, and each order is for a known service and in this range.
+pub spec fn Ledger.can_order(self, orders: [Order], first: Int, last: Int) -> Bool {
+  @activity is :idle and every order in orders { @is_valid(order, first, last) }
+}
+
+// Whether the problem is the right reason to turn down these orders.
+pub spec fn Ledger.explains_orders(
+  self,
+  problem: Problem,
+  orders: [Order],
+  first: Int,
+  last: Int,
+) -> Bool {
+  if @activity is :welding { return problem is :mid_seam }
+  order = orders.first_where(each => not @is_valid(each, first, last)) else return false
+  problem
+    == if @has_service(order.service) {
+      :boundary_out_of_range(order)
+    } else {
+      :unknown_service(order)
+    }
+}
+
+// Whether the list is by boundary and then in the order of registration, with no repeats.
+pub spec fn Ledger.is_in_running_order(self, orders: [Order]) -> Bool {
+  every j in 0..orders.size {
+    every i in 0..j {
+      orders[i].boundary < orders[j].boundary
+        or (orders[i].boundary == orders[j].boundary
+          and @rank(orders[i].service) < @rank(orders[j].service))
+    }
+  }
+}
+
+pub spec fn Track.must_be_serviced(self) -> Bool {
+  @is_ordered or @counter.has_failed or @counter.arc >= @schedule.service.interval
+}
+
+// A break is ordered, or a retry, or at most its tolerance early.
 pub spec fn Track.may_be_serviced(self) -> Bool {
-  @counter.has_failed or @schedule.service.interval - @counter.arc <= @schedule.service.tolerance
+  @is_ordered
+    or @counter.has_failed
+    or @schedule.service.interval - @counter.arc <= @schedule.service.tolerance
 }
 
 spec fn Track.course(self, timeline: Timeline) -> Course {
@@ -440,7 +640,8 @@ pub spec fn Ledger.explains_start(self, problem: Problem) -> Bool {
         and track.needs_break(@timeline, @boundary)
         and not track.counter.has_failed
     }
-    :duplicate_service(_) | :plan_too_long => false
+    :duplicate_service(_) | :plan_too_long | :unknown_service(_) | :boundary_out_of_range(_) =>
+      false
   }
 }
 
@@ -451,7 +652,9 @@ pub spec fn Ledger.breaks_of(self, track: Track) -> [Int] {
 
 pub spec fn Ledger.is_planned(self, planned: PlannedBreak) -> Bool {
   any track in @tracks {
-    track.schedule.service.name == planned.service and @breaks_of(track).has(planned.boundary)
+    track.schedule.service.name == planned.service
+      and @breaks_of(track).has(planned.boundary)
+      and planned.is_ordered == track.stands(@boundary, planned.boundary)
   }
 }
 

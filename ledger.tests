@@ -143,3 +143,9 @@ test sentence {
   :duplicate_service("tip") => `"tip" is already registered`
   :plan_too_long            => "the plan's arc time is more than a Duration can hold"
 }
+
+expect sentence(:unknown_service(Order { service: "wire", boundary: 2 }))
+  == `can't order "wire" at boundary 2, since no service has that name`
+
+expect sentence(:boundary_out_of_range(Order { service: "tip", boundary: 3 }))
+  == `can't order "tip" at boundary 3, since the plan has no such boundary left`

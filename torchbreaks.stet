@@ -12,6 +12,7 @@ import clock
 import runs
 import ./actions { Actions }
 import ./ledger { Ledger, TorchId, Track, is_first_refusal }
+import ./orders
 import ./schedule
 import ./timeline
 
@@ -20,6 +21,7 @@ pub type PositiveArcTime = timeline.PositiveArcTime
 pub type Seam = timeline.Seam
 pub type Service = schedule.Service
 pub type Refusal = schedule.Refusal
+pub type Order = orders.Order
 pub type Bead = ledger.Bead
 pub type Counter = ledger.Counter
 pub type Outcome = ledger.Outcome
@@ -42,6 +44,9 @@ pub unique type Torch { ledger: Ledger, actions: Actions<Outcome> }
 
   // A bead stays its torch's own, whatever is called during the seam.
   claim every pub method { @ledger.torch == old @ledger.torch }
+
+  // The package never gives an order itself, or drops one.
+  claim every pub method except [load, order, run_breaks] { @ledger.has_orders_of(old @ledger) }
 
   // Only a break can take time off a counter, or clear a failure.
   claim every pub method except [run_breaks] {
@@ -119,6 +124,36 @@ pub fn Torch.load(edit self, seams: [Seam]) fails Problem {
   @ledger.load(seams)
 }
 
+// Orders extra breaks for the loaded plan, even if that leaves it refused. Each order stands until
+// its action succeeds. If the call fails, nothing changes.
+pub fn Torch.order(edit self, orders: [Order]) fails Problem {
+  spec last = old @ledger.timeline.seams.size
+  claim never panics
+  claim succeeds == (old @ledger).can_order(orders, @ledger.boundary, last)
+  claim if fails problem {
+    @ledger == old @ledger and @ledger.explains_orders(problem, orders, @ledger.boundary, last)
+  }
+
+  claim if succeeds {
+    every order: Order {
+      @ledger.stands(order) == ((old @ledger).stands(order) or orders.has(order))
+    }
+  }
+
+  claim @ledger.has_only_orders_changed(old @ledger)
+
+  @ledger.order(orders)
+}
+
+// The orders that stand, by boundary and then in the order of registration.
+pub fn Torch.standing_orders(self) -> List<Order> {
+  claim never panics
+  claim every order: Order { result.has(order) == @ledger.stands(order) }
+  claim @ledger.is_in_running_order(result)
+
+  @ledger.standing_orders()
+}
+
 // The breaks to come, in order, if each seam takes its planned time and each action succeeds. It
 // fails if the actual arc times have left no way to weld the rest of the plan.
 pub fn Torch.planned_breaks(self) -> List<PlannedBreak> fails Problem {
@@ -175,6 +210,13 @@ pub fn Torch.run_breaks(edit self) -> List<Report> fails Problem uses tasks {
 
   claim if succeeds {
     every report in result { report.boundary == @ledger.boundary }
+  }
+
+  // An order stands until its action succeeds.
+  claim if succeeds {
+    every order: Order {
+      @ledger.stands(order) == ((old @ledger).stands(order) and not is_done(order, result))
+    }
   }
 
   // Breaks never spoil a plan, and afterward only those that failed are still due.
@@ -243,6 +285,13 @@ pub fn Torch.start_seam(edit self) -> Bead fails Problem {
     and @ledger.timeline == old @ledger.timeline
     and @ledger.boundary == old @ledger.boundary
 
+  // No seam starts while an order for the boundary just before it stands.
+  claim if succeeds {
+    every order: Order {
+      if (old @ledger).stands(order) { order.boundary > @ledger.boundary }
+    }
+  }
+
   // No seam starts after a failed action, or if it's planned to outlast a service's interval.
   claim if succeeds {
     every track in @ledger.tracks {
@@ -306,6 +355,14 @@ spec fn is_accounted_for(before: Track, after: Track, reports: [Report]) -> Bool
   }
 }
 
+spec fn is_done(order: Order, reports: [Report]) -> Bool {
+  any report in reports {
+    report.service == order.service
+      and report.boundary == order.boundary
+      and report.outcome is :done
+  }
+}
+
 // Whether this service's action ran, and both its new counter and a report match what it returned.
 spec fn is_recorded(index: Int, before: Ledger, after: Ledger, reports: [Report]) -> Bool {
   0 <= index < before.tracks.size
@@ -320,6 +377,7 @@ spec fn is_recorded(index: Int, before: Ledger, after: Ledger, reports: [Report]
           boundary: before.boundary,
           arc: counter.arc,
           outcome,
+          is_ordered: before.tracks[index].is_ordered,
         })
     }
 }

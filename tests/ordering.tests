@@ -1,0 +1,108 @@
+// Orders and advice, through the public calls.
+import torchbreaks { Counter, Order, Outcome, Refusal, Report, Seam, Service, Torch, with_torch }
+
+port Station {
+  run(service: Str) -> Outcome
+}
+
+type WorkingStation {}
+
+WorkingStation is Station {
+  fn run(self, _service: Str) -> Outcome { :done }
+}
+
+with Station = WorkingStation {}
+
+const clean = Service { name: "clean", interval: 100s, tolerance: 10s }
+const tip = Service { name: "tip", interval: 300s, tolerance: 30s }
+
+fn add(edit torch: Torch, service: Service) {
+  name = service.name
+  torch.register(service, () => Station.run(name))
+}
+
+fn seams(seconds: [Int]) -> List<Seam> {
+  seconds.map(length => Seam { name: "{length}", planned: length * 1s })
+}
+
+fn clean_at(boundary: Int) -> Order { Order { service: "clean", boundary } }
+fn tip_at(boundary: Int) -> Order { Order { service: "tip", boundary } }
+
+// Welds the next seam for `actual`, or for its planned time.
+fn weld(edit torch: Torch, actual: Duration? = none) {
+  bead = torch.start_seam()
+  time = actual else bead.seam.planned
+  torch.finish_seam(take bead, time)
+}
+
+fn run_breaks(edit torch: Torch) -> List<Text> { torch.run_breaks().map(report => "{report}") }
+
+// Welds the rest of the plan, and returns the reports.
+fn weld_rest(edit torch: Torch) -> List<Text> {
+  var reports = run_breaks(edit torch)
+  while not torch.seams_left().is_empty() {
+    weld(edit torch)
+    reports.append(run_breaks(edit torch))
+  }
+
+  reports
+}
+
+fn forecast(torch: Torch) -> Text {
+  torch.planned_breaks()
+    .map(each => "{each.service} {each.boundary}{if each.is_ordered { " ordered" } else { "" }}")
+    .join(", ")
+}
+
+test "an order moves the later breaks, and one where the service is due anyway runs once" {
+  with_torch((edit torch) => {
+    add(edit torch, clean)
+    torch.load(seams([30, 30, 30, 30, 30, 30, 30]))
+    expect forecast(torch) == "clean 3, clean 6"
+    torch.order([clean_at(2)])
+    expect forecast(torch) == "clean 2 ordered, clean 5"
+    torch.order([clean_at(5)])
+    expect forecast(torch) == "clean 2 ordered, clean 5 ordered"
+    expect weld_rest(edit torch) == [
+      "clean at boundary 2, as ordered, after 60s of arc: done",
+      "clean at boundary 5, as ordered, after 90s of arc: done",
+    ]
+  })
+
+  expect Station.run.calls.size == 2
+}
+
+test "an order that leaves the plan refused is accepted, and its break runs" {
+  with_torch((edit torch) => {
+    add(edit torch, clean)
+    torch.load(seams([50, 45, 90]))
+    weld(edit torch)
+    torch.order([clean_at(1)])
+    expect forecast(torch) fails :refused(Refusal { seam_index: 2, due_after: 55s, .. })
+    expect run_breaks(edit torch) == ["clean at boundary 1, as ordered, after 50s of arc: done"]
+    expect weld(edit torch) fails :refused(Refusal { seam_index: 2, due_after: 55s, .. })
+  })
+}
+
+test "one bad order turns down the whole call, and the first is named" {
+  wire = Order { service: "wire", boundary: 2 }
+  with_torch((edit torch) => {
+    add(edit torch, clean)
+    torch.load(seams([30, 30]))
+    weld(edit torch)
+    bad = clean_at(each(0, 3, -1, Int.min_value(), Int.max_value()))
+    expect torch.order([clean_at(2), bad, wire]) fails :boundary_out_of_range(bad)
+    expect torch.order([clean_at(2), wire, bad]) fails :unknown_service(wire)
+    expect torch.standing_orders().is_empty()
+  })
+}
+
+test "a torch with no plan can be serviced by an order, once" {
+  with_torch((edit torch) => {
+    add(edit torch, clean)
+    torch.order([clean_at(0)])
+    expect torch.run_breaks()
+      == [Report { service: "clean", boundary: 0, arc: 0s, outcome: :done, is_ordered: true }]
+    expect torch.run_breaks().is_empty()
+  })
+}
