@@ -22,6 +22,7 @@ pub type Problem =
   | plan_too_long
   | unknown_service(Order)
   | boundary_out_of_range(Order)
+  | no_such_order(Order)
 
 Problem is Shown {
   fn text(self) -> Text {
@@ -36,6 +37,7 @@ Problem is Shown {
       :unknown_service(order) => "can't order {order}, since no service has that name"
       :boundary_out_of_range(order) =>
         "can't order {order}, since the plan has no such boundary left"
+      :no_such_order(order) => "no order stands for {order}"
     }
   }
 }
@@ -134,6 +136,15 @@ fn Track.order(edit self, here: Size, orders: [Order]) {
   if orders.any(order => order.service == service.name and order.boundary > here) {
     @schedule =
       Schedule.new(service, @schedule.timeline, @schedule.orders.plus(service.name, orders))
+  }
+}
+
+fn Track.withdraw(edit self, here: Size, boundary: Int) {
+  if boundary == here {
+    @is_ordered = false
+  } else {
+    @schedule =
+      Schedule.new(@schedule.service, @schedule.timeline, @schedule.orders.without(boundary))
   }
 }
 
@@ -256,6 +267,28 @@ pub fn Ledger.order(edit self, orders: [Order]) fails Problem {
 
   @check_orders(orders, @boundary, @timeline.seams.size)
   for edit track in @tracks { track.order(@boundary, orders) }
+}
+
+pub fn Ledger.withdraw(edit self, order: Order) fails Problem {
+  proved require @activity is not :servicing
+  claim @has_only_orders_changed(old self)
+  claim succeeds == (@activity is :idle and (old self).stands(order))
+  claim if fails problem {
+    self == old self
+      and problem == if @activity is :welding { :mid_seam } else { :no_such_order(order) }
+  }
+
+  claim if succeeds {
+    every other: Order {
+      @stands(other) == ((old self).stands(other) and other != order)
+    }
+  }
+
+  if @activity is :welding { fail :mid_seam }
+  index = @tracks.find_where(track => track.schedule.service.name == order.service)
+    else fail :no_such_order(order)
+  if not @tracks[index].has_order(@boundary, order.boundary) { fail :no_such_order(order) }
+  @tracks[index].withdraw(@boundary, order.boundary)
 }
 
 // Turns the orders down unless each is for a known service, at a boundary from `first` to `last`.
@@ -640,8 +673,11 @@ pub spec fn Ledger.explains_start(self, problem: Problem) -> Bool {
         and track.needs_break(@timeline, @boundary)
         and not track.counter.has_failed
     }
-    :duplicate_service(_) | :plan_too_long | :unknown_service(_) | :boundary_out_of_range(_) =>
-      false
+    :duplicate_service(_)
+      | :plan_too_long
+      | :unknown_service(_)
+      | :boundary_out_of_range(_)
+      | :no_such_order(_) => false
   }
 }
 

@@ -149,3 +149,6 @@ expect sentence(:unknown_service(Order { service: "wire", boundary: 2 }))
 
 expect sentence(:boundary_out_of_range(Order { service: "tip", boundary: 3 }))
   == `can't order "tip" at boundary 3, since the plan has no such boundary left`
+
+expect sentence(:no_such_order(Order { service: "tip", boundary: 3 }))
+  == `no order stands for "tip" at boundary 3`

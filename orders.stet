@@ -27,6 +27,14 @@ pub fn Orders.plus(self, service: Str, orders: [Order]) -> Orders {
   Orders { boundaries }
 }
 
+pub fn Orders.without(self, boundary: Int) -> Orders {
+  claim every other: Int {
+    result.boundaries.has(other) == (@boundaries.has(other) and other != boundary)
+  }
+
+  Orders { boundaries: @boundaries.filter(other => other != boundary) }
+}
+
 pub fn Orders.has(self, boundary: Int) -> Bool {
   claim result == @boundaries.has(boundary)
 

@@ -46,7 +46,9 @@ pub unique type Torch { ledger: Ledger, actions: Actions<Outcome> }
   claim every pub method { @ledger.torch == old @ledger.torch }
 
   // The package never gives an order itself, or drops one.
-  claim every pub method except [load, order, run_breaks] { @ledger.has_orders_of(old @ledger) }
+  claim every pub method except [load, order, withdraw, run_breaks] {
+    @ledger.has_orders_of(old @ledger)
+  }
 
   // Only a break can take time off a counter, or clear a failure.
   claim every pub method except [run_breaks] {
@@ -125,7 +127,7 @@ pub fn Torch.load(edit self, seams: [Seam]) fails Problem {
 }
 
 // Orders extra breaks for the loaded plan, even if that leaves it refused. Each order stands until
-// its action succeeds. If the call fails, nothing changes.
+// its action succeeds or it's withdrawn. If the call fails, nothing changes.
 pub fn Torch.order(edit self, orders: [Order]) fails Problem {
   spec last = old @ledger.timeline.seams.size
   claim never panics
@@ -143,6 +145,26 @@ pub fn Torch.order(edit self, orders: [Order]) fails Problem {
   claim @ledger.has_only_orders_changed(old @ledger)
 
   @ledger.order(orders)
+}
+
+// Takes back an order that stands, even if that leaves the plan refused. It clears no failure.
+pub fn Torch.withdraw(edit self, order: Order) fails Problem {
+  claim never panics
+  claim succeeds == (not @is_welding() and (old @ledger).stands(order))
+  claim if fails problem {
+    @ledger == old @ledger
+      and problem == if @is_welding() { :mid_seam } else { :no_such_order(order) }
+  }
+
+  claim if succeeds {
+    every other: Order {
+      @ledger.stands(other) == ((old @ledger).stands(other) and other != order)
+    }
+  }
+
+  claim @ledger.has_only_orders_changed(old @ledger)
+
+  @ledger.withdraw(order)
 }
 
 // The orders that stand, by boundary and then in the order of registration.

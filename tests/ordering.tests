@@ -106,3 +106,58 @@ test "a torch with no plan can be serviced by an order, once" {
     expect torch.run_breaks().is_empty()
   })
 }
+
+test "withdrawing an order puts the breaks back, and can only be done once" {
+  with_torch((edit torch) => {
+    add(edit torch, clean)
+    torch.load(seams([50, 45, 90]))
+    expect forecast(torch) == "clean 2"
+    torch.order([clean_at(1)])
+    expect forecast(torch) fails :refused(Refusal { seam_index: 2, due_after: 55s, .. })
+    expect torch.withdraw(tip_at(1)) fails :no_such_order(tip_at(1))
+    expect torch.withdraw(clean_at(2)) fails :no_such_order(clean_at(2))
+    torch.withdraw(clean_at(1))
+    expect forecast(torch) == "clean 2"
+    expect torch.withdraw(clean_at(1)) fails :no_such_order(clean_at(1))
+  })
+}
+
+test "an order outlasts a failure, and withdrawing it doesn't clear the failure" {
+  with_torch((edit torch) => {
+    add(edit torch, clean)
+    add(edit torch, tip)
+    torch.load(seams([30, 30]))
+    weld(edit torch)
+    torch.order([tip_at(1), clean_at(1), clean_at(1)])
+    expect torch.standing_orders() == [clean_at(1), tip_at(1)]
+
+    Station.run.answer_next(:failed("jammed"))
+    expect run_breaks(edit torch) == [
+      "clean at boundary 1, as ordered, after 30s of arc: failed: jammed",
+      "tip at boundary 1, as ordered, after 30s of arc: done",
+    ]
+    expect torch.counter("clean") == Counter { arc: 30s, has_failed: true }
+    expect torch.counter("tip") == Counter {}
+    expect torch.standing_orders() == [clean_at(1)]
+
+    torch.withdraw(clean_at(1))
+    expect weld(edit torch) fails :break_failed("clean")
+    expect run_breaks(edit torch) == ["clean at boundary 1, after 30s of arc: done"]
+    weld(edit torch)
+  })
+}
+
+test "an order that has run or was withdrawn doesn't come back when another is given" {
+  has_run = each(true, false)
+  with_torch((edit torch) => {
+    add(edit torch, clean)
+    torch.load(seams([30, 30, 30]))
+    torch.order([clean_at(1)])
+    weld(edit torch)
+    if has_run { _ = torch.run_breaks() } else { torch.withdraw(clean_at(1)) }
+    torch.order([clean_at(3)])
+    expect torch.standing_orders() == [clean_at(3)]
+    weld(edit torch)
+    expect torch.withdraw(clean_at(1)) fails :no_such_order(clean_at(1))
+  })
+}
