@@ -230,25 +230,44 @@ pub fn Ledger.counter(self, name: Str) -> Counter? {
   @tracks.first_where(track => track.schedule.service.name == name)?.counter
 }
 
-pub fn Ledger.load(edit self, seams: [Seam]) fails Problem {
+pub fn Ledger.load(edit self, seams: [Seam], orders: [Order] = []) fails Problem {
   proved require @activity is not :servicing
   claim @services() == (old self).services() and @counters() == (old self).counters()
-  claim if succeeds { @timeline.seams == seams and @boundary == 0 } else { self == old self }
-  claim succeeds == (old self).can_load(seams)
-  claim if fails problem { (old self).explains_load(problem, seams) }
+  claim if succeeds {
+    @is_loaded(old self, seams, orders) and @plan_works()
+  } else {
+    self == old self
+  }
 
-  if @activity is :welding { fail :mid_seam }
-  timeline = Timeline.of(seams) else fail :plan_too_long
-  tracks = @tracks.map(track => Track {
-    schedule: Schedule.new(track.schedule.service, timeline, Orders.empty()),
-    counter: track.counter,
-    is_ordered: track.is_ordered,
+  claim succeeds == (old self).can_load(seams, orders)
+  claim if fails problem { (old self).explains_load(problem, seams, orders) }
+
+  @check_orders(orders, 0, seams.size)
+  loaded = @with_plan(seams, orders) else fail :plan_too_long
+  if first_refusal(loaded.tracks, 0) is some(refusal) { fail :refused(refusal) }
+  self = loaded
+}
+
+// This ledger with a new plan, whether or not that works. It's none if the plan is too long.
+fn Ledger.with_plan(self, seams: [Seam], orders: [Order]) -> Ledger? {
+  proved require @can_order(orders, 0, seams.size)
+  claim (result is none) == (Timeline.of(seams) is none)
+  claim if result is some(loaded) {
+    loaded.is_loaded(self, seams, orders) and loaded.torch == @torch
+  }
+
+  timeline = try Timeline.of(seams)
+  tracks = @tracks.map(track => {
+    service = track.schedule.service
+    ordered = Orders.empty().plus(service.name, orders)
+    Track {
+      schedule: Schedule.new(service, timeline, ordered),
+      counter: track.counter,
+      is_ordered: track.is_ordered or ordered.has(0),
+    }
   })
 
-  if first_refusal(tracks, 0) is some(refusal) { fail :refused(refusal) }
-  @tracks = tracks
-  @timeline = timeline
-  @boundary = 0
+  Ledger { torch: @torch, tracks, timeline, boundary: 0, activity: :idle }
 }
 
 pub fn Ledger.order(edit self, orders: [Order]) fails Problem {
@@ -644,18 +663,40 @@ pub spec fn is_first_refusal(
     }
 }
 
-// Whether the torch is between seams, and every service has some placing that finishes this plan.
-pub spec fn Ledger.can_load(self, seams: [Seam]) -> Bool {
-  @activity is :idle
-    and Timeline.of(seams) is some(timeline)
-    and every track in @tracks { track.can_weld(timeline, 0) }
+// Whether this is the ledger `before` at the start of a new plan. The given orders stand, and so do
+// those that carry over from the boundary that it was at.
+pub spec fn Ledger.is_loaded(self, before: Ledger, seams: [Seam], orders: [Order]) -> Bool {
+  @services() == before.services()
+    and @counters() == before.counters()
+    and @timeline.seams == seams
+    and @boundary == 0
+    and @activity is :idle
+    and every order: Order {
+      @stands(order)
+        == (orders.has(order) or (order.boundary == 0 and before.is_ordered_now(order.service)))
+    }
+}
+
+spec fn Ledger.is_ordered_now(self, name: Str) -> Bool {
+  any track in @tracks { track.schedule.service.name == name and track.is_ordered }
+}
+
+// Whether the orders can be given, and every service then has some placing that finishes this plan.
+pub spec fn Ledger.can_load(self, seams: [Seam], orders: [Order]) -> Bool {
+  @can_order(orders, 0, seams.size)
+    and @with_plan(seams, orders) is some(loaded)
+    and loaded.plan_works()
 }
 
 // Whether the problem is the right reason to turn down this plan.
-pub spec fn Ledger.explains_load(self, problem: Problem, seams: [Seam]) -> Bool {
-  if @activity is :welding { return problem is :mid_seam }
-  timeline = Timeline.of(seams) else return problem is :plan_too_long
-  problem is :refused(refusal) and is_first_refusal(refusal, @tracks, timeline, 0)
+pub spec fn Ledger.explains_load(self, problem: Problem, seams: [Seam], orders: [Order]) -> Bool {
+  if not @can_order(orders, 0, seams.size) {
+    return @explains_orders(problem, orders, 0, seams.size)
+  }
+
+  loaded =
+    @with_plan(seams, orders) else return problem is :plan_too_long and Timeline.of(seams) is none
+  problem is :refused(refusal) and is_first_refusal(refusal, loaded.tracks, loaded.timeline, 0)
 }
 
 // Whether the problem is a true reason not to start the next seam.

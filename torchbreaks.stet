@@ -109,21 +109,23 @@ pub fn Torch.register(
   @actions.push(action)
 }
 
-// Replaces what's left of the plan, and keeps the counters. If it fails, nothing changes.
-pub fn Torch.load(edit self, seams: [Seam]) fails Problem {
+// Replaces what's left of the plan, and keeps the counters. Orders for the current boundary carry
+// over to boundary 0, and later ones give way to `orders`. If it fails, nothing changes.
+pub fn Torch.load(edit self, seams: [Seam], orders: [Order] = []) fails Problem {
   claim never panics
-  claim succeeds == (old @ledger).can_load(seams)
+  claim succeeds == (old @ledger).can_load(seams, orders)
   claim if fails problem {
-    @ledger == old @ledger and @ledger.explains_load(problem, seams)
+    @ledger == old @ledger and @ledger.explains_load(problem, seams, orders)
   }
 
   claim if succeeds {
     @seams_left() == seams and @ledger.boundary == 0 and @ledger.plan_works() and not @is_welding()
   }
 
+  claim if succeeds { @ledger.is_loaded(old @ledger, seams, orders) }
   claim @ledger.counters() == (old @ledger).counters()
 
-  @ledger.load(seams)
+  @ledger.load(seams, orders)
 }
 
 // Orders extra breaks for the loaded plan, even if that leaves it refused. Each order stands until

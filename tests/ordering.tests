@@ -161,3 +161,55 @@ test "an order that has run or was withdrawn doesn't come back when another is g
     expect torch.withdraw(clean_at(1)) fails :no_such_order(clean_at(1))
   })
 }
+
+test "a plan that's refused by itself is accepted with an order" {
+  with_torch((edit torch) => {
+    add(edit torch, clean)
+    plan = seams([60, 70, 20])
+    expect torch.load(plan) fails :refused(Refusal { seam_index: 1, .. })
+    torch.load(plan, [clean_at(1)])
+    expect forecast(torch) == "clean 1 ordered"
+
+    weld(edit torch)
+    expect weld(edit torch) fails :break_due("clean")
+    expect run_breaks(edit torch) == ["clean at boundary 1, as ordered, after 60s of arc: done"]
+    expect torch.standing_orders().is_empty()
+    expect weld_rest(edit torch).is_empty()
+    expect torch.counter("clean") == Counter { arc: 90s }
+  })
+}
+
+test "a load is turned down by a bad order, or by one that spoils its plan" {
+  with_torch((edit torch) => {
+    add(edit torch, clean)
+    plan = seams([50, 45, 90])
+    expect torch.load(plan, [clean_at(1)]) fails :refused(Refusal { seam_index: 2, .. })
+    expect torch.load(plan, [clean_at(1), clean_at(4)]) fails :boundary_out_of_range(clean_at(4))
+    expect torch.load(plan, [tip_at(4)]) fails :unknown_service(tip_at(4))
+    expect torch.seams_left().is_empty() and torch.standing_orders().is_empty()
+  })
+}
+
+test "a new plan keeps the orders for the current boundary, and drops the later ones" {
+  with_torch((edit torch) => {
+    add(edit torch, clean)
+    torch.load(seams([30, 30]))
+    weld(edit torch)
+    torch.order([clean_at(2)])
+    expect torch.load(seams([150])) fails :refused(_)
+    expect torch.standing_orders() == [clean_at(2)]
+
+    bead = torch.start_seam()
+    expect torch.order([clean_at(2)]) fails :mid_seam
+    expect torch.withdraw(clean_at(2)) fails :mid_seam
+    expect torch.standing_orders() == [clean_at(2)]
+    torch.finish_seam(take bead, 30s)
+
+    expect torch.counter("clean") == Counter { arc: 60s }
+    torch.load(seams([70]))
+    expect torch.standing_orders() == [clean_at(0)]
+    torch.order([clean_at(1)])
+    torch.load(seams([70]))
+    expect torch.standing_orders() == [clean_at(0)]
+  })
+}
