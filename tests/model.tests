@@ -1,7 +1,7 @@
 // Drives a torch through its public calls, and compares each answer with a slow model that's
 // written from SPEC.md and NOTES.md. The model counts whole seconds, and tries every placing.
 import torchbreaks {
-  Counter, Outcome, PlannedBreak, Problem, Refusal, Report, Seam, Service, Torch, with_torch,
+  Counter, Order, Outcome, PlannedBreak, Problem, Refusal, Report, Seam, Service, Torch, with_torch,
 }
 
 port Station {
@@ -22,7 +22,15 @@ type Seconds = Int where 0 <= it <= 12
 type Length = Int where 1 <= it <= 5
 type Plan = List<Length> where it.size <= 8
 
-data ModelService { interval: Interval, tolerance: Seconds, arc: Int, has_failed: Bool }
+// `orders` has, for each standing order, how many seams are to be welded before it.
+data ModelService {
+  interval: Interval,
+  tolerance: Seconds,
+  arc: Int,
+  has_failed: Bool,
+  orders: List<Int> = [],
+}
+
 data Model { services: List<ModelService> = [], plan: List<Length> = [], welded: Int = 0 }
 
 // The most of these seams that can be welded, with or without a break before the first.
@@ -33,19 +41,28 @@ fn ModelService.reach(self, seams: [Length]) -> Int {
 
 fn ModelService.reach_without_break(self, seams: [Length]) -> Int {
   seam = seams.first() else return 0
-  if @has_failed or @arc + seam > @interval { return 0 }
-  1 + ModelService { ..self, arc: @arc + seam }.reach(seams[1..])
+  if @has_failed or @is_ordered() or @arc + seam > @interval { return 0 }
+  1 + @after(seam).reach(seams[1..])
 }
 
-fn ModelService.may_break(self) -> Bool { @has_failed or @interval - @arc <= @tolerance }
+fn ModelService.after(self, seconds: Int) -> ModelService {
+  ModelService { ..self, arc: @arc + seconds, orders: @orders.map(ahead => ahead - 1) }
+}
+
+fn ModelService.is_ordered(self) -> Bool { @orders.has(0) }
+
+fn ModelService.may_break(self) -> Bool {
+  @has_failed or @is_ordered() or @interval - @arc <= @tolerance
+}
 
 fn ModelService.serviced(self) -> ModelService {
-  ModelService { ..self, arc: 0, has_failed: false }
+  ModelService { ..self, arc: 0, has_failed: false, orders: @orders.filter(ahead => ahead != 0) }
 }
 
 // A break is put off for as long as the plan can still be finished.
 fn ModelService.needs_break(self, seams: [Length]) -> Bool {
   @has_failed
+    or @is_ordered()
     or @arc >= @interval
     or (@reach(seams) == seams.size and @reach_without_break(seams) < seams.size)
 }
@@ -53,13 +70,13 @@ fn ModelService.needs_break(self, seams: [Length]) -> Bool {
 // The most time that any placing leaves after these seams and the boundary that follows them.
 fn ModelService.most_left(self, seams: [Length]) -> Int? {
   var options = List<ModelService>()
-  if not @has_failed { options.push(self) }
+  if not @has_failed and not @is_ordered() { options.push(self) }
   if @may_break() { options.push(@serviced()) }
   options
     .filter_map(option => {
       seam = seams.first() else return option.interval - option.arc
       if option.arc + seam > option.interval { return none }
-      ModelService { ..option, arc: option.arc + seam }.most_left(seams[1..])
+      option.after(seam).most_left(seams[1..])
     })
     .max()
 }
@@ -97,14 +114,56 @@ fn Model.planned_breaks(self) -> List<PlannedBreak> {
   var model = self, breaks = List<PlannedBreak>()
   loop {
     for index in model.due_services() {
-      breaks.push(PlannedBreak { service: "{index}", boundary: model.welded })
+      is_ordered = model.services[index].is_ordered()
+      breaks.push(PlannedBreak { service: "{index}", boundary: model.welded, is_ordered })
       model.services[index] = model.services[index].serviced()
     }
 
     seam = model.plan.get(model.welded) else return breaks
-    for edit service in model.services { service.arc += seam }
+    for edit service in model.services { service = service.after(seam) }
     model.welded += 1
   }
+}
+
+fn Model.standing_orders(self) -> List<Order> {
+  var orders = List<Order>()
+  for boundary in 0..=@plan.size {
+    for index, service in @services {
+      if service.orders.has(boundary - @welded) {
+        orders.push(Order { service: "{index}", boundary })
+      }
+    }
+  }
+
+  orders
+}
+
+fn Model.index_of(self, order: Order) -> Int? {
+  range_of(@services.size).find_where(index => order.service == "{index}")
+}
+
+// Adds the orders, or fails at the first bad one.
+fn Model.with_orders(self, orders: [Order]) -> Model fails Problem {
+  var model = self
+  for order in orders {
+    index = @index_of(order) else fail :unknown_service(order)
+    if order.boundary < @welded or order.boundary > @plan.size {
+      fail :boundary_out_of_range(order)
+    }
+
+    model.services[index].orders.push(order.boundary - @welded)
+  }
+
+  model
+}
+
+fn Model.with_plan(self, plan: Plan) -> Model {
+  services = @services.map(service => ModelService {
+    ..service,
+    orders: service.orders.filter(ahead => ahead == 0),
+  })
+
+  Model { services, plan, welded: 0 }
 }
 
 fn check_planned_breaks(torch: Torch, model: Model) {
@@ -130,13 +189,37 @@ fn register(
   model.services.push(service)
 }
 
-fn load(edit torch: Torch, edit model: Model, plan: Plan) {
-  loaded = Model { ..model, plan, welded: 0 }
+fn load(edit torch: Torch, edit model: Model, plan: Plan, orders: [Order] = []) {
+  seams = model.with_plan(plan).seams()
+  loaded = model.with_plan(plan).with_orders(orders) catch problem {
+    expect problem_of(() => torch.load(seams, orders)) == problem
+    return
+  }
+
   if loaded.refusal() is some(refusal) {
-    expect problem_of(() => torch.load(loaded.seams())) == :refused(refusal)
+    expect problem_of(() => torch.load(seams, orders)) == :refused(refusal)
   } else {
-    torch.load(loaded.seams())
+    torch.load(seams, orders)
     model = loaded
+  }
+}
+
+fn give_orders(edit torch: Torch, edit model: Model, orders: [Order]) {
+  model = model.with_orders(orders) catch problem {
+    expect problem_of(() => torch.order(orders)) == problem
+    return
+  }
+
+  torch.order(orders)
+}
+
+fn withdraw(edit torch: Torch, edit model: Model, order: Order) {
+  if model.standing_orders().has(order) and model.index_of(order) is some(index) {
+    torch.withdraw(order)
+    ahead = order.boundary - model.welded
+    model.services[index].orders.retain(other => other != ahead)
+  } else {
+    expect torch.withdraw(order) fails :no_such_order(order)
   }
 }
 
@@ -153,6 +236,7 @@ fn run_breaks(edit torch: Torch, edit model: Model, failing: u8) {
       boundary: model.welded,
       arc: service.arc * 1s,
       outcome,
+      is_ordered: service.is_ordered(),
     })
 
     if outcome is :done { service = service.serviced() } else { service.has_failed = true }
@@ -185,7 +269,7 @@ fn weld(edit torch: Torch, edit model: Model, actual: Seconds?) {
     expect problem == :break_due("{index}")
   } else {
     expect problem is none
-    for edit service in model.services { service.arc += seconds }
+    for edit service in model.services { service = service.after(seconds) }
     model.welded += 1
   }
 }
@@ -194,6 +278,9 @@ fn weld(edit torch: Torch, edit model: Model, actual: Seconds?) {
 fn check_mid_seam(edit torch: Torch, model: Model) {
   expect torch.load([]) fails :mid_seam
   expect torch.run_breaks() fails :mid_seam
+  expect torch.order([]) fails :mid_seam
+  expect torch.withdraw(Order { service: "0", boundary: model.plan.size }) fails :mid_seam
+  expect torch.standing_orders() == model.standing_orders()
   expect weld_for(edit torch, 0) fails :mid_seam
   expect torch.register(model.services[0].real(-1), () => :done) fails :mid_seam
   expect torch.is_welding() and torch.seams_left() == model.seams()[model.welded..]
@@ -217,29 +304,83 @@ type Step =
   | weld(Seconds?)
   | service_and_weld(Seconds?)
 
+fn take_step(edit torch: Torch, edit model: Model, step: Step) {
+  match step {
+    :register(interval, early, arc) => register(edit torch, edit model, interval, early, arc)
+    :load(next_plan) => load(edit torch, edit model, next_plan)
+    :run_breaks(failing) => run_breaks(edit torch, edit model, failing)
+    :weld(actual) => weld(edit torch, edit model, actual)
+    :service_and_weld(actual) => {
+      run_breaks(edit torch, edit model, 0)
+      weld(edit torch, edit model, actual)
+    }
+  }
+}
+
+fn check_state(torch: Torch, model: Model) {
+  expect not torch.is_welding() and torch.seams_left() == model.seams()[model.welded..]
+  check_planned_breaks(torch, model)
+  expect torch.standing_orders() == model.standing_orders()
+  for index, service in model.services {
+    expect torch.counter("{index}")
+      == Counter { arc: service.arc * 1s, has_failed: service.has_failed }
+  }
+}
+
 test "a torch agrees with the model" (plan: Plan, tolerance: Seconds, steps: List<Step>) {
   with_torch((edit torch) => {
     var model = Model {}
     register(edit torch, edit model, 7, tolerance, 0)
     load(edit torch, edit model, plan)
     for step in steps {
+      take_step(edit torch, edit model, step)
+      check_state(torch, model)
+    }
+  })
+}
+
+// An order for a service's index, so many seams ahead. Most are good, and some aren't.
+data Wish { service: Int, ahead: Int } where 0 <= service <= 2 and -1 <= ahead <= 6
+type Wishes = List<Wish> where it.size <= 3
+
+fn Wish.order(self, here: Int) -> Order { Order { service: "{@service}", boundary: here + @ahead } }
+
+type OrderingStep =
+  | plain(Step)
+  | service_and_weld
+  | order(Wishes)
+  | load(Plan, Wishes)
+  | withdraw(Wish)
+  | withdraw_standing(u8)
+
+test "a torch that's given orders agrees with the model" (
+  plan: Plan,
+  tolerances: (Seconds, Seconds),
+  steps: List<OrderingStep>,
+) {
+  with_torch((edit torch) => {
+    var model = Model {}
+    register(edit torch, edit model, 7, tolerances.0, 0)
+    register(edit torch, edit model, 9, tolerances.1, 0)
+    load(edit torch, edit model, plan)
+    for step in steps {
+      here = model.welded
       match step {
-        :register(interval, early, arc) => register(edit torch, edit model, interval, early, arc)
-        :load(next_plan) => load(edit torch, edit model, next_plan)
-        :run_breaks(failing) => run_breaks(edit torch, edit model, failing)
-        :weld(actual) => weld(edit torch, edit model, actual)
-        :service_and_weld(actual) => {
-          run_breaks(edit torch, edit model, 0)
-          weld(edit torch, edit model, actual)
+        :plain(plain) => take_step(edit torch, edit model, plain)
+        :service_and_weld => take_step(edit torch, edit model, :service_and_weld(none))
+        :order(wishes) => give_orders(edit torch, edit model, wishes.map(wish => wish.order(here)))
+        :load(next_plan, wishes) =>
+          load(edit torch, edit model, next_plan, wishes.map(wish => wish.order(0)))
+        :withdraw(wish) => withdraw(edit torch, edit model, wish.order(here))
+        :withdraw_standing(choice) => {
+          standing = model.standing_orders()
+          if not standing.is_empty() {
+            withdraw(edit torch, edit model, standing[choice % standing.size])
+          }
         }
       }
 
-      expect not torch.is_welding() and torch.seams_left() == model.seams()[model.welded..]
-      check_planned_breaks(torch, model)
-      for index, service in model.services {
-        expect torch.counter("{index}")
-          == Counter { arc: service.arc * 1s, has_failed: service.has_failed }
-      }
+      check_state(torch, model)
     }
   })
 }
