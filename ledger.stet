@@ -1,5 +1,6 @@
 // One torch's arc counters and its place in the plan. It decides what may happen next, and runs
 // nothing itself.
+import ./advice { advised, fewest_orders, fits }
 import ./orders { Order, Orders, is_rising, names }
 import ./schedule {
   Course, Placement, Refusal, Schedule, Service, best_due, can_finish, falls_due, is_last_chance,
@@ -328,6 +329,31 @@ pub fn Ledger.standing_orders(self) -> List<Order> {
   claim @is_in_running_order(result)
 
   @listed(@tracks.map(track => track.ordered_boundaries(@boundary)))
+}
+
+pub fn Ledger.advice(self) -> List<Order> fails Problem {
+  proved require @activity is not :servicing
+  claim succeeds == @can_advise()
+  claim if succeeds { @is_advice(result) }
+  claim if fails problem { @explains_advice(problem) }
+
+  if @activity is :welding { fail :mid_seam }
+  for seam_index in @boundary..@timeline.seams.size {
+    seam = @timeline.seams[seam_index]
+    track = @tracks.first_where(each => seam.planned > each.schedule.service.interval) else continue
+    service = track.schedule.service
+    fail :refused(Refusal { service, seam_index, seam, due_after: service.interval })
+  }
+
+  @listed(@tracks.map(track => fewest_orders(track.schedule, @boundary, track.left())))
+}
+
+pub fn Ledger.advice_for(self, seams: [Seam]) -> List<Order> fails Problem {
+  proved require @activity is not :servicing
+
+  if @activity is :welding { fail :mid_seam }
+  loaded = @with_plan(seams, []) else fail :plan_too_long
+  loaded.advice()
 }
 
 // Makes one list of orders from each service's boundaries.
@@ -697,6 +723,50 @@ pub spec fn Ledger.explains_load(self, problem: Problem, seams: [Seam], orders: 
   loaded =
     @with_plan(seams, orders) else return problem is :plan_too_long and Timeline.of(seams) is none
   problem is :refused(refusal) and is_first_refusal(refusal, loaded.tracks, loaded.timeline, 0)
+}
+
+// Whether the torch is between seams, and no seam that's left is longer than an interval.
+pub spec fn Ledger.can_advise(self) -> Bool {
+  @activity is :idle and every track in @tracks { fits(track.course(@timeline), @boundary) }
+}
+
+// The boundaries of the best further orders for this service.
+pub spec fn Ledger.advised_for(self, track: Track) -> [Int] {
+  advised(track.course(@timeline), @boundary, track.due(@timeline, @boundary))
+}
+
+// Whether the list has each service's best further orders, in running order, and no others.
+pub spec fn Ledger.is_advice(self, orders: [Order]) -> Bool {
+  (every order in orders { @has_service(order.service) })
+    and (every track in @tracks {
+      every boundary: Int {
+        names(orders, track.schedule.service.name, boundary) == @advised_for(track).has(boundary)
+      }
+    })
+    and @is_in_running_order(orders)
+}
+
+// Whether the problem is the right reason to give no advice. A refusal names the first seam that's
+// longer than an interval, and the first service that it outlasts.
+pub spec fn Ledger.explains_advice(self, problem: Problem) -> Bool {
+  if @activity is :welding { return problem is :mid_seam }
+  :refused(refusal) = problem else return false
+  @boundary <= refusal.seam_index < @timeline.seams.size
+    and refusal.seam == @timeline.seams[refusal.seam_index]
+    and refusal.due_after == refusal.service.interval
+    and (every earlier in @boundary..refusal.seam_index {
+      every track in @tracks {
+        @timeline.seams[earlier].planned <= track.schedule.service.interval
+      }
+    })
+    and @tracks.first_where(track => refusal.seam.planned > track.schedule.service.interval)
+      is some(first)
+    and first.schedule.service == refusal.service
+}
+
+// This ledger as it would be with a new plan, and with just the orders that carry over.
+pub spec fn Ledger.supposing(self, seams: [Seam]) -> Ledger? {
+  if @activity is :idle { @with_plan(seams, []) } else { none }
 }
 
 // Whether the problem is a true reason not to start the next seam.

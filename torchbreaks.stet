@@ -178,6 +178,33 @@ pub fn Torch.standing_orders(self) -> List<Order> {
   @ledger.standing_orders()
 }
 
+// The fewest further orders that make the rest of the loaded plan work, listed as standing orders
+// are. Pass them to `order`. It fails if a seam is longer than an interval, since none would help.
+pub fn Torch.advice(self) -> List<Order> fails Problem {
+  claim never panics
+  claim succeeds == @ledger.can_advise()
+  claim if succeeds { @ledger.is_advice(result) }
+  claim if fails problem { @ledger.explains_advice(problem) }
+
+  @ledger.advice()
+}
+
+// The same for a new plan, counting on the orders that would carry over. Pass them to `load`.
+pub fn Torch.advice_for(self, seams: [Seam]) -> List<Order> fails Problem {
+  spec supposed = @ledger.supposing(seams)
+  claim never panics
+  claim succeeds == (supposed is some(loaded) and loaded.can_advise())
+  claim if succeeds { supposed is some(loaded) and loaded.is_advice(result) }
+  claim if fails problem {
+    match supposed {
+      some(loaded) => loaded.explains_advice(problem)
+      none => problem == if @is_welding() { :mid_seam } else { :plan_too_long }
+    }
+  }
+
+  @ledger.advice_for(seams)
+}
+
 // The breaks to come, in order, if each seam takes its planned time and each action succeeds. It
 // fails if the actual arc times have left no way to weld the rest of the plan.
 pub fn Torch.planned_breaks(self) -> List<PlannedBreak> fails Problem {

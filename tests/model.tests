@@ -166,6 +166,60 @@ fn Model.with_plan(self, plan: Plan) -> Model {
   Model { services, plan, welded: 0 }
 }
 
+// Tries every set of further orders, and returns how many seams ahead those of the best one are.
+fn ModelService.advice(self, seams: [Length]) -> List<Int> {
+  all = range_of(seams.size + 1)
+  List
+      .filled_by(1 << all.size, bits => all.filter(ahead => ((bits >> ahead) & 1) == 1))
+      .sorted_by(more => (more.size, more.map(ahead => -ahead)))
+      .first_where(
+        more => ModelService { ..self, orders: @orders + more }.reach(seams) == seams.size
+      )
+    else panic("ordering every break works")
+}
+
+fn Model.advice(self) -> List<Order> fails Problem {
+  for seam_index in @welded..@plan.size {
+    index = @services.find_where(each => @plan[seam_index] > each.interval) else continue
+    service = @services[index].real(index)
+    fail :refused(Refusal {
+      service,
+      seam_index,
+      seam: @seams()[seam_index],
+      due_after: service.interval,
+    })
+  }
+
+  services =
+    @services.map(service => ModelService { ..service, orders: service.advice(@plan[@welded..]) })
+  Model { ..self, services }.standing_orders()
+}
+
+// Checks the advice for the loaded plan, and gives it.
+fn follow_advice(edit torch: Torch, edit model: Model) {
+  advice = model.advice() catch problem {
+    expect problem_of(() => { _ = torch.advice() }) == problem
+    return
+  }
+
+  expect torch.advice() == advice
+  give_orders(edit torch, edit model, advice)
+  expect model.refusal() is none
+}
+
+// Checks the advice for a new plan, and loads the plan with it.
+fn load_as_advised(edit torch: Torch, edit model: Model, plan: Plan) {
+  seams = model.with_plan(plan).seams()
+  advice = model.with_plan(plan).advice() catch problem {
+    expect problem_of(() => { _ = torch.advice_for(seams) }) == problem
+    return
+  }
+
+  expect torch.advice_for(seams) == advice
+  load(edit torch, edit model, plan, advice)
+  expect torch.seams_left() == seams and model.refusal() is none
+}
+
 fn check_planned_breaks(torch: Torch, model: Model) {
   if model.refusal() is some(refusal) {
     expect problem_of(() => { _ = torch.planned_breaks() }) == :refused(refusal)
@@ -352,6 +406,8 @@ type OrderingStep =
   | load(Plan, Wishes)
   | withdraw(Wish)
   | withdraw_standing(u8)
+  | follow_advice
+  | load_as_advised(Plan)
 
 test "a torch that's given orders agrees with the model" (
   plan: Plan,
@@ -362,7 +418,7 @@ test "a torch that's given orders agrees with the model" (
     var model = Model {}
     register(edit torch, edit model, 7, tolerances.0, 0)
     register(edit torch, edit model, 9, tolerances.1, 0)
-    load(edit torch, edit model, plan)
+    load_as_advised(edit torch, edit model, plan)
     for step in steps {
       here = model.welded
       match step {
@@ -371,6 +427,8 @@ test "a torch that's given orders agrees with the model" (
         :order(wishes) => give_orders(edit torch, edit model, wishes.map(wish => wish.order(here)))
         :load(next_plan, wishes) =>
           load(edit torch, edit model, next_plan, wishes.map(wish => wish.order(0)))
+        :follow_advice => follow_advice(edit torch, edit model)
+        :load_as_advised(next_plan) => load_as_advised(edit torch, edit model, next_plan)
         :withdraw(wish) => withdraw(edit torch, edit model, wish.order(here))
         :withdraw_standing(choice) => {
           standing = model.standing_orders()

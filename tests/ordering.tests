@@ -114,6 +114,7 @@ test "withdrawing an order puts the breaks back, and can only be done once" {
     expect forecast(torch) == "clean 2"
     torch.order([clean_at(1)])
     expect forecast(torch) fails :refused(Refusal { seam_index: 2, due_after: 55s, .. })
+    expect torch.advice() == [clean_at(2)]
     expect torch.withdraw(tip_at(1)) fails :no_such_order(tip_at(1))
     expect torch.withdraw(clean_at(2)) fails :no_such_order(clean_at(2))
     torch.withdraw(clean_at(1))
@@ -167,6 +168,7 @@ test "a plan that's refused by itself is accepted with an order" {
     add(edit torch, clean)
     plan = seams([60, 70, 20])
     expect torch.load(plan) fails :refused(Refusal { seam_index: 1, .. })
+    expect torch.advice_for(plan) == [clean_at(1)]
     torch.load(plan, [clean_at(1)])
     expect forecast(torch) == "clean 1 ordered"
 
@@ -202,14 +204,80 @@ test "a new plan keeps the orders for the current boundary, and drops the later 
     bead = torch.start_seam()
     expect torch.order([clean_at(2)]) fails :mid_seam
     expect torch.withdraw(clean_at(2)) fails :mid_seam
+    expect torch.advice() fails :mid_seam
+    expect torch.advice_for(seams([70])) fails :mid_seam
     expect torch.standing_orders() == [clean_at(2)]
     torch.finish_seam(take bead, 30s)
 
     expect torch.counter("clean") == Counter { arc: 60s }
+    expect torch.advice_for(seams([70])).is_empty()
     torch.load(seams([70]))
     expect torch.standing_orders() == [clean_at(0)]
     torch.order([clean_at(1)])
     torch.load(seams([70]))
     expect torch.standing_orders() == [clean_at(0)]
+  })
+}
+
+test "advice gets past a refusal that comes from drift" {
+  with_torch((edit torch) => {
+    add(edit torch, clean)
+    torch.load(seams([45, 50, 40, 40]))
+    expect forecast(torch) == "clean 2" and torch.advice().is_empty()
+    weld(edit torch, 35s)
+    expect weld(edit torch) fails :refused(Refusal { seam_index: 2, due_after: 15s, .. })
+    expect torch.advice() == [clean_at(2)]
+
+    torch.order(torch.advice())
+    weld(edit torch)
+    expect weld_rest(edit torch) == ["clean at boundary 2, as ordered, after 85s of arc: done"]
+    expect torch.counter("clean") == Counter { arc: 80s }
+  })
+}
+
+test "advice is the fewest orders, as late as they can be, and gives none itself" {
+  with_torch((edit torch) => {
+    add(edit torch, clean)
+    expect torch.advice_for(seams([40, 40, 40, 40, 40])) == [clean_at(2), clean_at(4)]
+    expect torch.advice_for(seams([60, 70, 130, 20])) fails :refused(Refusal { seam_index: 2, .. })
+    plan = seams([20, 20, 70, 60])
+    expect torch.advice_for(plan) == [clean_at(1)]
+    expect torch.seams_left().is_empty() and torch.standing_orders().is_empty()
+
+    torch.load(plan, torch.advice_for(plan))
+    expect forecast(torch) == "clean 1 ordered, clean 3"
+  })
+}
+
+test "advice that fails names the first long seam, and the first service that it outlasts" {
+  with_torch((edit torch) => {
+    add(edit torch, tip)
+    add(edit torch, clean)
+    plan = seams([100, 130, 400])
+    refusal = Refusal { service: clean, seam_index: 1, seam: plan[1], due_after: 100s }
+    expect torch.advice_for(plan) fails :refused(refusal)
+    expect "{refusal}" == `seam "130" (index 1) takes 130s, but "clean" is due every 100s`
+    expect torch.advice_for(seams([400])) fails :refused(Refusal { service: tip, .. })
+    expect torch.advice_for(seams([1 << 40, 1 << 40])) fails :plan_too_long
+  })
+}
+
+test "a long seam that's already welded doesn't stop advice" {
+  with_torch((edit torch) => {
+    torch.load(seams([130, 60, 70]))
+    weld(edit torch)
+    add(edit torch, clean)
+    expect torch.advice() == [clean_at(2)]
+  })
+}
+
+test "a service that never falls due needs no advice, and can still be ordered" {
+  with_torch((edit torch) => {
+    forever = (1 << 60) * 1us
+    add(edit torch, Service { name: "clean", interval: forever, tolerance: each(0s, forever) })
+    plan = seams([1 << 39, 1 << 39])
+    expect torch.advice_for(plan).is_empty()
+    torch.load(plan, [clean_at(2)])
+    expect forecast(torch) == "clean 2 ordered" and torch.advice().is_empty()
   })
 }
