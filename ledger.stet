@@ -132,11 +132,10 @@ fn Track.order(edit self, here: Size, orders: [Order]) {
       == ((old self).stands(here, boundary) or names(orders, @schedule.service.name, boundary))
   }
 
-  service = @schedule.service
-  if orders.has(Order { service: service.name, boundary: here }) { @is_ordered = true }
-  if orders.any(order => order.service == service.name and order.boundary > here) {
-    @schedule =
-      Schedule.new(service, @schedule.timeline, @schedule.orders.plus(service.name, orders))
+  name = @schedule.service.name
+  if orders.has(Order { service: name, boundary: here }) { @is_ordered = true }
+  if orders.any(order => order.service == name and order.boundary > here) {
+    @schedule.set_orders(@schedule.orders.plus(name, orders))
   }
 }
 
@@ -144,8 +143,7 @@ fn Track.withdraw(edit self, here: Size, boundary: Int) {
   if boundary == here {
     @is_ordered = false
   } else {
-    @schedule =
-      Schedule.new(@schedule.service, @schedule.timeline, @schedule.orders.without(boundary))
+    @schedule.set_orders(@schedule.orders.without(boundary))
   }
 }
 

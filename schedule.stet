@@ -49,6 +49,19 @@ pub type Schedule {
 pub fn Schedule.new(service: Service, timeline: Timeline, orders: Orders) -> Schedule {
   claim result.service == service and result.timeline == timeline and result.orders == orders
 
+  Schedule { service, timeline, orders, stops: find_stops(service, timeline, orders) }
+}
+
+pub fn Schedule.set_orders(edit self, take orders: Orders) {
+  claim @service == old @service and @timeline == old @timeline and @orders == old orders
+
+  @stops = find_stops(@service, @timeline, orders)
+  @orders = orders
+}
+
+fn find_stops(service: Service, timeline: Timeline, orders: Orders) -> List<Size> {
+  claim are_stops(Course { service, timeline, orders }, result, 0)
+
   var stops = List<Size>()
   for boundary in reverse 0..timeline.times.size {
     // A stop depends only on later ones, so working backward settles each in turn.
@@ -61,7 +74,7 @@ pub fn Schedule.new(service: Service, timeline: Timeline, orders: Orders) -> Sch
     }
   }
 
-  Schedule { service, timeline, orders, stops }
+  stops
 }
 
 // Places the next break for a torch that's at `boundary`, with `left` to go until it's due.
