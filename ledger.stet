@@ -368,6 +368,22 @@ fn Ledger.listed(self, boundaries: [List<Int>]) -> List<Order> {
 
   var orders = List<Order>()
   for index, track in @tracks {
+    // The list has the orders of the services before this one, by service and then by boundary.
+    invariant every i in 0..index {
+      every boundary in boundaries[i] { names(orders, @tracks[i].schedule.service.name, boundary) }
+    }
+
+    invariant every order in orders {
+      @rank(order.service) < index and boundaries[@rank(order.service)].has(order.boundary)
+    }
+
+    invariant every j in 0..orders.size {
+      every i in 0..j {
+        @rank(orders[i].service) < @rank(orders[j].service)
+          or (orders[i].service == orders[j].service and orders[i].boundary < orders[j].boundary)
+      }
+    }
+
     service = track.schedule.service.name
     orders.append(boundaries[index].map(boundary => Order { service, boundary }))
   }
@@ -468,6 +484,10 @@ pub fn Ledger.finish_seam(edit self, take bead: Bead, actual: ArcTime) {
   }
 
   claim @has_orders_of(old self)
+  claim every i, track in @tracks {
+    track.schedule == (old @tracks)[i].schedule
+      and track.is_ordered == track.schedule.orders.boundaries.has(@boundary)
+  }
 
   Bead { .. } = take bead
   @boundary += 1
@@ -619,7 +639,7 @@ spec fn Track.course(self, timeline: Timeline) -> Course {
 }
 
 // When the service falls due on the plan's clock, for a torch that's at this boundary.
-spec fn Track.due(self, timeline: Timeline, boundary: Int) -> Int {
+pub spec fn Track.due(self, timeline: Timeline, boundary: Int) -> Int {
   left = if @must_be_serviced() { 0s } else { @schedule.service.interval - @counter.arc }
   falls_due(timeline, @schedule.orders, boundary, left)
 }

@@ -72,6 +72,14 @@ fn weld(edit torch: Torch, index: Size, name: Str) fails Problem {
   bead = torch.start_seam()
   actual = bead.seam.planned
   torch.finish_seam(take bead, actual)
+
+  // A seam that takes its planned time moves no due time, even if it ends at an order.
+  spec before = (old torch).state()
+  spec after = torch.state()
+  prove every i, track in after.tracks {
+    track.due(after.timeline, after.boundary)
+      == before.tracks[i].due(before.timeline, before.boundary)
+  }
 }
 
 // Whether the torch is between seams of a plan that works, with the named service at this index.

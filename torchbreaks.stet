@@ -368,6 +368,11 @@ pub fn Torch.finish_seam(edit self, take bead: Bead, actual: ArcTime) {
     @ledger.tracks[i].counter == Counter { ..before.counter, arc: before.counter.arc + actual }
   }
 
+  claim every i, track in @ledger.tracks {
+    track.schedule == (old @ledger.tracks)[i].schedule
+      and track.is_ordered == track.schedule.orders.boundaries.has(@ledger.boundary)
+  }
+
   @ledger.finish_seam(take bead, actual)
 }
 
