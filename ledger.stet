@@ -250,7 +250,7 @@ pub fn Ledger.load(edit self, seams: [Seam], orders: [Order] = []) fails Problem
 // This ledger with a new plan, whether or not that works. It's none if the plan is too long.
 fn Ledger.with_plan(self, seams: [Seam], orders: [Order]) -> Ledger? {
   proved require @can_order(orders, 0, seams.size)
-  claim (result is none) == (Timeline.of(seams) is none)
+  claim result?.timeline == Timeline.of(seams)
   claim if result is some(loaded) {
     loaded.is_loaded(self, seams, orders) and loaded.torch == @torch
   }
@@ -634,7 +634,7 @@ pub spec fn Track.may_be_serviced(self) -> Bool {
     or @schedule.service.interval - @counter.arc <= @schedule.service.tolerance
 }
 
-spec fn Track.course(self, timeline: Timeline) -> Course {
+pub spec fn Track.course(self, timeline: Timeline) -> Course {
   Course { service: @schedule.service, timeline, orders: @schedule.orders }
 }
 
@@ -645,7 +645,7 @@ pub spec fn Track.due(self, timeline: Timeline, boundary: Int) -> Int {
 }
 
 // Whether some placing of this service's breaks gets from the boundary to the end of the plan.
-spec fn Track.can_weld(self, timeline: Timeline, boundary: Int) -> Bool {
+pub spec fn Track.can_weld(self, timeline: Timeline, boundary: Int) -> Bool {
   claim if result {
     every goal in 0..timeline.times.size { @can_get_to(timeline, boundary, goal) }
   } by {
@@ -727,9 +727,7 @@ spec fn Ledger.is_ordered_now(self, name: Str) -> Bool {
 
 // Whether the orders can be given, and every service then has some placing that finishes this plan.
 pub spec fn Ledger.can_load(self, seams: [Seam], orders: [Order]) -> Bool {
-  @can_order(orders, 0, seams.size)
-    and @with_plan(seams, orders) is some(loaded)
-    and loaded.plan_works()
+  @supposing(seams, orders) is some(loaded) and loaded.plan_works()
 }
 
 // Whether the problem is the right reason to turn down this plan.
@@ -782,9 +780,9 @@ pub spec fn Ledger.explains_advice(self, problem: Problem) -> Bool {
     and first.schedule.service == refusal.service
 }
 
-// This ledger as it would be with a new plan, and with just the orders that carry over.
-pub spec fn Ledger.supposing(self, seams: [Seam]) -> Ledger? {
-  if @activity is :idle { @with_plan(seams, []) } else { none }
+// This ledger as it would be with a new plan, these orders and those that carry over.
+pub spec fn Ledger.supposing(self, seams: [Seam], orders: [Order]) -> Ledger? {
+  if @can_order(orders, 0, seams.size) { @with_plan(seams, orders) } else { none }
 }
 
 // Whether the problem is a true reason not to start the next seam.

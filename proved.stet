@@ -1,6 +1,9 @@
 // Laws about several calls on a torch. Each is a function that makes the real calls, and is only
 // here for its proof. There's no "pub module" line, so the package's users can't import this file.
-import ./torchbreaks { ArcTime, Problem, Seam, Torch }
+import ./ordered {
+  advice_can_be_given, advice_is_best, advice_works, are_boundaries_of, is_advice_no_worse,
+}
+import ./torchbreaks { ArcTime, Order, Problem, Seam, Torch }
 
 // Once every action at a boundary has succeeded, the next seam of a plan that works does start. If
 // one has failed, it doesn't.
@@ -38,6 +41,81 @@ pub fn weld_as_planned(edit torch: Torch, index: Size, name: Str) -> List<Size>?
     boundaries.append(try service(edit torch, index, name))
     if torch.seams_left().is_empty() { return boundaries }
     weld(edit torch, index, name)
+  }
+}
+
+// Giving the advised orders makes the loaded plan work.
+pub fn follow_advice(edit torch: Torch) fails Problem {
+  proved require torch.state().can_advise()
+  claim succeeds and torch.state().plan_works()
+
+  advice = torch.advice()
+  proof advice_can_be_given(torch.state(), advice)
+  torch.order(advice)
+  proof advice_works((old torch).state(), torch.state(), advice)
+}
+
+// A new plan is accepted with the orders that were advised for it.
+pub fn load_as_advised(edit torch: Torch, seams: [Seam]) fails Problem {
+  proved require torch.state().supposing(seams, []) is some(loaded) and loaded.can_advise()
+  claim succeeds
+
+  advice = torch.advice_for(seams)
+  spec supposed = torch.state().supposing(seams, [])
+  prove torch.state().can_order(advice, 0, seams.size) by {
+    if supposed is some(before) { advice_can_be_given(before, advice) }
+  }
+
+  prove if torch.state().supposing(seams, advice) is some(after) { after.plan_works() } by {
+    if supposed is some(before) and torch.state().supposing(seams, advice) is some(loaded) {
+      advice_works(before, loaded, advice)
+    }
+  }
+
+  torch.load(seams, advice)
+}
+
+// If any orders make the loaded plan work, then there was advice, and it gave each service no more
+// orders than these, and none earlier if it gave as many. `boundaries` are those of one service.
+pub fn order_otherwise(edit torch: Torch, orders: [Order], index: Size, boundaries: [Int])
+    fails Problem {
+  spec before = (old torch).state()
+  proved require index < torch.state().tracks.size
+  proved require are_boundaries_of(
+    orders,
+    torch.state().tracks[index].schedule.service.name,
+    boundaries,
+  )
+  claim if succeeds and torch.state().plan_works() { is_advice_no_worse(before, index, boundaries) }
+
+  torch.order(orders)
+  prove if torch.state().plan_works() { is_advice_no_worse(before, index, boundaries) } by {
+    advice_is_best(before, torch.state(), orders, index, boundaries)
+  }
+}
+
+// The same for any orders that a new plan is accepted with.
+pub fn load_otherwise(
+  edit torch: Torch,
+  seams: [Seam],
+  orders: [Order],
+  index: Size,
+  boundaries: [Int],
+) fails Problem {
+  spec supposed = (old torch).state().supposing(seams, [])
+  proved require index < torch.state().tracks.size
+  proved require are_boundaries_of(
+    orders,
+    torch.state().tracks[index].schedule.service.name,
+    boundaries,
+  )
+  claim if succeeds and supposed is some(before) { is_advice_no_worse(before, index, boundaries) }
+
+  torch.load(seams, orders)
+  prove if supposed is some(before) { is_advice_no_worse(before, index, boundaries) } by {
+    if supposed is some(bare) and (old torch).state().supposing(seams, orders) is some(after) {
+      advice_is_best(bare, after, orders, index, boundaries)
+    }
   }
 }
 

@@ -191,7 +191,7 @@ pub fn Torch.advice(self) -> List<Order> fails Problem {
 
 // The same for a new plan, counting on the orders that would carry over. Pass them to `load`.
 pub fn Torch.advice_for(self, seams: [Seam]) -> List<Order> fails Problem {
-  spec supposed = @ledger.supposing(seams)
+  spec supposed = @ledger.supposing(seams, [])
   claim never panics
   claim succeeds == (supposed is some(loaded) and loaded.can_advise())
   claim if succeeds { supposed is some(loaded) and loaded.is_advice(result) }
