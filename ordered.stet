@@ -25,6 +25,7 @@ spec fn by_boundary(course: Course, boundary: Int, time: Int) -> Int {
   if boundary < course.size() { min(time, course.time(boundary)) } else { time }
 }
 
+// `can_finish` holds exactly when some placing keeps every order.
 pub proof fn orders_are_due_times(course: Course, boundary: Int, is_ordered: Bool, runs_out: Int) {
   require 0 <= boundary < course.size()
   require runs_out <= course.time(boundary) + course.service.interval.micros()
@@ -69,6 +70,7 @@ spec fn past(more: [Int], boundary: Int) -> [Int] {
   if more.first() == boundary { more[1..] } else { more }
 }
 
+// After a break, the service falls due as it did before, or at the next of the further orders.
 proof fn step_past(before: Course, after: Course, earliest: Int, more: [Int]) {
   require 0 <= earliest < before.size(), is_ordered_further(before, after, earliest, more)
   claim is_ordered_further(before, after, earliest + 1, past(more, earliest))
@@ -77,13 +79,8 @@ proof fn step_past(before: Course, after: Course, earliest: Int, more: [Int]) {
 
   rest = past(more, earliest)
   given = rest.first() else before.size()
-  standing = next_order(before.timeline, before.orders, earliest)
   next = next_order(after.timeline, after.orders, earliest)
-  prove every boundary in rest { earliest < given <= boundary }
   prove if given < before.size() { after.orders.boundaries.has(given) and next <= given }
-  prove if standing < before.size() { after.orders.boundaries.has(standing) and next <= standing }
-  prove if next < before.size() { before.orders.boundaries.has(next) or rest.has(next) }
-  prove min(next, before.size()) == min(given, standing)
 }
 
 // Giving the advised orders makes the plan work.
@@ -104,9 +101,7 @@ proof fn advised_orders_work(before: Course, after: Course, earliest: Int, due: 
       and more == advised(before, earliest + 1, due) {
     advised_orders_work(before, after, earliest + 1, due)
   } else {
-    prove past(more, earliest) == advised(before, earliest + 1, before.next_due(earliest))
     advised_orders_work(before, after, earliest + 1, before.next_due(earliest))
-    prove is_in_window(after, earliest, due_with(before, more, due))
   }
 }
 
@@ -133,7 +128,6 @@ proof fn advised_orders_are_best(
   without_break = advised(before, earliest + 1, due)
   if more.first() != earliest and can_finish(after, earliest + 1, due_with(before, more, due)) {
     advised_orders_are_best(before, after, earliest + 1, due, more)
-    prove earliest + 1 < before.size() and before.time(earliest + 1) <= due
   } else {
     advised_orders_are_best(
       before,
@@ -142,12 +136,12 @@ proof fn advised_orders_are_best(
       before.next_due(earliest),
       past(more, earliest),
     )
-    prove is_no_worse(with_break, more)
   }
 
   better_of_two(without_break, with_break, more)
 }
 
+// The better of two lists is no worse than any that one of them is no worse than.
 proof fn better_of_two(a: [Int], b: [Int], other: [Int]) {
   decreases a.size
   claim if is_no_worse(a, other) or is_no_worse(b, other) {
@@ -166,7 +160,6 @@ proof fn fits_if_finished(course: Course, earliest: Int, due: Int) {
 
   if earliest + 1 == course.size() { return }
   next = if can_finish(course, earliest + 1, due) { due } else { course.next_due(earliest) }
-  prove can_finish(course, earliest + 1, next) and next >= course.time(earliest + 1)
   fits_if_finished(course, earliest + 1, next)
 }
 
@@ -197,6 +190,7 @@ pub spec fn is_advice_no_worse(ledger: Ledger, index: Int, boundaries: [Int]) ->
     and is_no_worse(ledger.advised_for(track), boundaries)
 }
 
+// What giving the orders does to one service's course and due time.
 proof fn given_to_service(before: Ledger, after: Ledger, orders: [Order], index: Int, more: [Int]) {
   require is_given(before, after, orders),
     0 <= index < before.tracks.size,
@@ -242,7 +236,6 @@ pub proof fn advice_can_be_given(ledger: Ledger, advice: [Order]) {
     if ledger.tracks.first_where(each => each.schedule.service.name == order.service)
         is some(track) {
       prove names(advice, track.schedule.service.name, order.boundary)
-      prove ledger.advised_for(track).has(order.boundary)
     }
   }
 }
@@ -251,7 +244,6 @@ pub proof fn advice_works(before: Ledger, after: Ledger, advice: [Order]) {
   require before.can_advise(), before.is_advice(advice), is_given(before, after, advice)
   claim after.plan_works()
 
-  prove after.services().size == before.services().size
   prove every index, now in after.tracks { now.can_weld(after.timeline, after.boundary) } by {
     was = before.tracks[index]
     given_to_service(before, after, advice, index, before.advised_for(was))
@@ -286,7 +278,6 @@ pub proof fn advice_is_best(
     fits(track.course(before.timeline), before.boundary)
   } by {
     ordered = after.tracks[i]
-    prove before.services()[i] == after.services()[i]
     fits_if_finished(
       ordered.course(after.timeline),
       after.boundary,
