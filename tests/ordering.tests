@@ -1,4 +1,5 @@
 // Orders and advice, through the public calls.
+import random
 import torchbreaks { Counter, Order, Outcome, Refusal, Report, Seam, Service, Torch, with_torch }
 
 port Station {
@@ -280,4 +281,28 @@ test "a service that never falls due needs no advice, and can still be ordered" 
     torch.load(plan, [clean_at(2)])
     expect forecast(torch) == "clean 2 ordered" and torch.advice().is_empty()
   })
+}
+
+test "shifts that drift by 5% are all welded to their end by following the advice" {
+  var rng = random.new(1), refusals = 0
+  for _ in 0..300 {
+    plan = seams(List.filled_by(100, _ => 10 + rng.below(81)))
+    with_torch((edit torch) => {
+      torch.register(Service { name: "clean", interval: 600s, tolerance: 60s }, () => :done)
+      torch.load(plan, torch.advice_for(plan))
+      for seam in plan {
+        advice = torch.advice()
+        if not advice.is_empty() {
+          expect weld(edit torch) fails :refused(_)
+          refusals += 1
+          torch.order(advice)
+        }
+
+        for report in torch.run_breaks() { expect report.is_ordered or report.arc >= 540s }
+        weld(edit torch, seam.planned * (950 + rng.below(101)) / 1000)
+      }
+    })
+  }
+
+  expect refusals > 100
 }
