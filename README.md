@@ -1,5 +1,5 @@
 # torchbreaks
-A Stet package that schedules a welding torch's service breaks, such as nozzle cleaning and tip changes, by arc-on time. You register each service with its interval, its tolerance and an action, and load a plan of seams. The package puts each break at a seam boundary, runs the actions there, and refuses a plan that it can't honor.
+A Stet package that schedules a welding torch's service breaks, such as nozzle cleaning and tip changes, by arc-on time. You register each service with its interval, its tolerance and an action, and load a plan of seams. The package puts each break at a seam boundary, runs the actions there, and refuses a plan that it can't honor. You can also order extra breaks, and it advises which ones get past a refusal.
 
 Add it to your project with `stet add PATH/TO/THIS/FOLDER cell/torchbreaks`.
 
@@ -38,12 +38,15 @@ demo/main.stet is a longer program, with a seam that runs over, an action that f
 |-|-|
 | `with_torch(work)` | Gives `work` a new torch. For several, call `Torch.new()` inside `runs.keeping`, and grant the package `may use Random`, for their ids. Put any `with` that an action needs outside either call. |
 | `register(service, action, counter)` | Adds a service. The counter is optional, and lets you carry on after a restart. |
-| `load(seams)` | Replaces what's left of the plan, or refuses it and changes nothing. Counters carry over. |
+| `load(seams, orders)` | Replaces what's left of the plan, or refuses it and changes nothing. The orders are optional, and are counted in. Counters carry over, and so do the orders for the current boundary. Later ones are dropped. |
 | `planned_breaks()` | Lists the breaks to come. Boundary i is just before seam i, counting from 0. |
 | `run_breaks()` | Runs this boundary's actions, and reports each outcome. Call it before each seam and after the last. Call it again to retry one that failed. |
 | `start_seam()` | Returns a `Bead`, or fails if a break is due or has failed, or the plan no longer works. |
 | `finish_seam(bead, actual)` | Adds the actual arc time to every counter. A program that could drop a bead doesn't compile. |
-| `counter(name)`, `seams_left()`, `is_welding()`, `owns(bead)` | Say how things stand. |
+| `order(orders)` | Orders extra breaks, at any boundary from the current one to the one after the last seam. Each stands until its action succeeds. It's accepted even if it leaves the plan refused. |
+| `withdraw(order)` | Takes back an order that stands. It doesn't clear a failure. |
+| `advice()`, `advice_for(seams)` | List the fewest further orders that make the rest of the loaded plan work, or a new one. They change nothing. |
+| `counter(name)`, `standing_orders()`, `seams_left()`, `is_welding()`, `owns(bead)` | Say how things stand. |
 
 A call that's turned down fails with a `Problem`, which prints as a sentence. Its case `:refused` has the service and the seam:
 
@@ -52,13 +55,55 @@ A call that's turned down fails with a `Problem`, which prints as a sentence. It
 ## Where a break goes
 A break's window runs from its tolerance before its due time to the due time. It goes at the last boundary in that window from which the rest of the plan can still be welded. Breaks are placed again after each seam, from its actual arc time, so they can move, and a plan that was accepted can be refused partway.
 
+A break leaves no margin for a seam that runs over. To get one, register a shorter interval.
+
+An ordered break goes where it's ordered, whatever its counter reads, and the others are placed around it. A report or a planned break says whether it was ordered, in `is_ordered`.
+
+## Getting past a refusal
+Ask for advice, and give the orders that it lists. Advice is empty if the plan works already.
+
+```stet
+import cell/torchbreaks { Seam, Service }
+
+fn main() {
+  torchbreaks.with_torch((edit torch) => {
+    torch.register(Service { name: "clean", interval: 100s, tolerance: 10s }, () => :done)
+
+    plan = [45s, 50s, 40s, 40s].map(planned => Seam { name: "{planned}", planned })
+    torch.load(plan, torch.advice_for(plan))  // For a new plan.
+    loop {
+      for report in torch.run_breaks() { Console.print("{report}") }
+      if torch.seams_left().is_empty() { break }
+
+      bead = torch.start_seam() catch :refused(refusal) {
+        Console.print("{refusal}")
+        torch.order(torch.advice())  // For the loaded plan.
+        continue  // An order may be for this very boundary.
+      }
+
+      actual = if bead.seam.name == "45s" { 35s } else { bead.seam.planned }
+      torch.finish_seam(take bead, actual)
+    }
+  })
+}
+```
+```
+"clean" falls due 15s into seam "40s" (index 2), and may be at most 10s early
+clean at boundary 2, as ordered, after 85s of arc: done
+```
+No orders help if a seam is longer than an interval. Advice then fails with a refusal that names the seam.
+
+To clean a spattered nozzle now, give `Order { service: "clean", boundary }`, where `boundary` is how many of the plan's seams have been welded, and call `run_breaks`.
+
+An order for the current boundary costs next to nothing. Advice takes a pass over the plan, and so does each call that orders or withdraws at a later boundary. That's a tenth or two of a second for each service on a million seams, so give many orders in one call.
+
 ## What's proved
 These hold for the calls that you make on a `Torch`, whatever the times are and whatever an action returns.
 
 Breaks
 - No action runs during a seam, and no seam starts during a break.
-- No break starts more than its tolerance before it's due, unless it's the retry of one that failed.
-- `run_breaks` runs a service's action exactly when it has failed, it has reached its interval, or that service can finish the plan with a break here and not without one. Those actions run once each, in the order they were registered, and each gets one report.
+- No break starts more than its tolerance before it's due, unless it's ordered or it's the retry of one that failed.
+- `run_breaks` runs a service's action exactly when it's ordered at this boundary, it has failed, it has reached its interval, or that service can finish the plan with a break here and not without one. Those actions run once each, in the order they were registered, and each gets one report.
 - `planned_breaks` lists each break to come once, in order, and no others. It fails exactly when the rest of the plan can't be welded.
 - No placing that finishes the plan gives a service fewer breaks than `planned_breaks` lists.
 
@@ -68,20 +113,33 @@ Counters
 - No other call takes time off a counter or clears a failure.
 
 Seams
-- No seam starts while an action has failed, or if its planned time would take a counter past its interval.
+- No seam starts while an action has failed, while an order for the boundary just before it stands, or if its planned time would take a counter past its interval.
 - `start_seam` succeeds exactly when the torch is between seams, a seam is left, no break is due, and each service has some placing of its breaks that finishes the plan. Otherwise it changes nothing, and gives a reason that's true.
 - Once every action at a boundary has succeeded, the next seam of a plan that still works does start.
 - If a plan works and its seams take their planned times, it's welded to its end unless an action fails, and each service has just the breaks that `planned_breaks` listed.
 
 Plans
-- Between seams, `load` accepts a plan exactly when each service has some placing of its breaks that works, and the plan is under about 36,000 years long. Otherwise it changes nothing.
+- Between seams, `load` accepts a plan exactly when its orders are valid, each service has some placing of its breaks that works with those and the ones that carry over, and the plan is under about 36,000 years long. Otherwise it changes nothing.
 - A refusal names the first seam that some service can't get past with any placing, even partway through a plan. It has that seam's index, name and planned time, and how far into it the service falls due at best. On a tie, it names the service that was registered first.
 - Between seams, `register` accepts a service exactly when its name is new, and keeps its counter and action as they were given.
 
-No index, sum or conversion in the package can panic. `register`, `load`, `planned_breaks`, `start_seam`, `finish_seam` and `counter` can't panic at all, apart from the checks at run time below.
+Orders
+- Between seams, `order` succeeds exactly when each order is for a known service and a boundary in range, and just those orders are added. Otherwise it changes nothing, and names the first bad one.
+- Between seams, `withdraw` succeeds exactly when the order stands, and removes just that one.
+- After `load`, just the orders that it was given stand, and those that carried over to boundary 0. `run_breaks` removes just those whose actions succeed. No other call adds or removes one.
+- `standing_orders` lists each one once, by boundary and then in the order of registration. Reports and planned breaks are marked as ordered exactly when an order stood for them.
+
+Advice
+- Giving the advised orders makes the loaded plan work, and a new plan is accepted with the orders that were advised for it.
+- No orders that make the plan work give a service fewer than the advice does, or as many and later. Advice is listed as standing orders are.
+- Between seams, advice fails exactly when a seam that's left is longer than an interval, and then no orders would help, or when a new plan is too long to load. The refusal names the first such seam, and the first service that it outlasts.
+- Ordering, withdrawing and advice are turned down during a seam.
+
+No index, sum or conversion in the package can panic. `register`, `load`, `planned_breaks`, `start_seam`, `finish_seam`, `counter`, `order`, `withdraw`, `standing_orders`, `advice` and `advice_for` can't panic at all, apart from the checks at run time below.
 
 ### Where the proofs stop
 - They say nothing about what an action does, or about a call whose action panics or never returns. Those about which actions run assume that an action doesn't itself call `run_breaks` on another torch.
+- They treat an order as making its service due at that boundary. It's proved that this accepts the same plans as a break that has to run there. That it gives the same breaks and refusals is only tested.
 - They take the actual times that you give as true. A seam that runs over can pass a due time.
 - They see an action's outcome through `Actions.run`, a one-line function that can't alter it. No code outside actions.stet can call an action in any other way once it's registered. That `run` calls the action at the given index, just once, is only tested.
 
@@ -91,7 +149,7 @@ No index, sum or conversion in the package can panic. `register`, `load`, `plann
 - A torch from `Torch.new` tells its own bead from any other.
 - A program that drops, invents or reuses a bead doesn't compile (test/misuse.sh).
 
-The tests also compare the torch with a search of every placing, and test/long_plan.stet welds a million seams.
+The tests also compare the torch with a search of every placing, and its advice with a search of every set of orders. test/long_plan.stet welds a million seams, and test/long_advice.stet advises on, loads and welds a million that need thousands of orders.
 
 ## What's checked at run time
 An interval and a planned time have to be above zero, and a tolerance and an actual time can't be negative. A call that breaks this panics, so check a number from outside with `PositiveArcTime.of` or `ArcTime.of`. `finish_seam` panics if the torch isn't welding, or if it's given another torch's bead, which `owns` tells you beforehand. It can't tell apart the torches of two `with_torch` calls, so don't pass a bead from one such call to another.
