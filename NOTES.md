@@ -1,21 +1,22 @@
 # Notes
 
 ## Open questions about the spec
-None.
+- What should a restart do when the spoiled try leaves a break due, or the plan refused? It's meant to give back a bead and run no action, but that could weld past an interval, against rule 2. So the new try is held to the same checks as any seam, and the restart fails without a bead (see Restarts). That includes a try that would itself fit, when only a later seam is in trouble.
 
 ## Rules that must always hold
 1. A break never starts in the middle of a bead, and no seam starts during a break.
-2. No seam starts if its planned arc time would take the torch past a service's interval.
+2. No seam starts, or starts again, if its planned arc time would take the torch past a service's interval.
 3. No break comes more than its tolerance early, unless the caller ordered it or it retries a failure. The package never orders one itself.
 4. A plan is refused only if no placing of its breaks works, counting on every standing order, and the refusal names the seam that none gets past.
-5. Every second of actual arc time is counted, and a counter resets only when its own action reports success.
+5. Each try's actual arc time is counted exactly once, on every counter, and a counter resets only when its own action reports success.
 6. A failed action stays due, and blocks the next seam until it succeeds.
-7. A seam is only ended on the torch that started it. The torches of two `with_torch` calls can't be told apart, since a program with one torch needs no access to randomness.
+7. A seam is only ended or restarted on the torch that started it. The torches of two `with_torch` calls can't be told apart, since a program with one torch needs no access to randomness.
 8. No seam starts while an order for the boundary just before it stands.
 9. Giving the advised orders makes the plan work, and no fewer would.
+10. A restart never skips a seam, or goes back to a finished one.
 
 ## Other rules
-- A failed action is due at once, whatever its counter reads, even under a new plan or after a restart with its saved counter. The boundary's other breaks still run.
+- A failed action is due at once, whatever its counter reads, even under a new plan or when it's registered again with its saved counter. The boundary's other breaks still run.
 - A seam that runs past a due time isn't interrupted. The break runs at the next boundary, even if the rest of the plan is refused, and its report shows the overrun.
 - A refusal that comes from drift stops the cell at once, however far ahead its seam is.
 - A break that falls due exactly at a boundary runs there, even after the last seam. It moves earlier in its window only if that saves the plan.
@@ -27,7 +28,7 @@ None.
 - A service can be registered between seams of a loaded plan. If the plan doesn't suit it, the next `start_seam` is refused.
 - `register`, `load`, `run_breaks`, `start_seam`, `order`, `withdraw`, `advice` and `advice_for` fail with `:mid_seam` while a seam is being welded.
 - If several things stop a seam, `start_seam` gives the first of these: a seam is being welded, none is left, an action has failed, the plan is refused, a break is due.
-- During a seam, `planned_breaks` answers as it did just before that seam.
+- During a seam, `planned_breaks` answers as it stood at the start of the present try.
 
 Orders
 - An order names a service and a boundary, from the current one to the one after the last seam. Repeats count as one.
@@ -43,3 +44,10 @@ Advice
 - It uses the present counters and changes nothing. It counts on the standing orders, or for a new plan on those that would carry over.
 - If a seam that's still to be welded is longer than some interval, advice fails with a refusal. That names the first such seam, and of the services that it outlasts, the one registered first. Its `due_after` is the whole interval.
 - Advice and standing orders are listed by boundary, then in the order of registration.
+
+Restarts
+- A restart takes the bead and the spoiled try's arc time, which may be zero, and gives a bead for the same seam. It runs no action, and can be repeated.
+- The new try has the seam's whole planned time, and the breaks to come are placed from the new counters.
+- The plan, its numbering and the standing orders stay as they are. An order that was carried out or withdrawn doesn't come back.
+- A restart fails as `start_seam` would with the new counters: with `:refused`, or else with `:break_due`. The spoiled time is still counted and the bead is used up. The torch is then at the boundary before the same seam, and `start_seam` begins the new try once the way is clear.
+- So a service can have more than one break at a boundary, with a spoiled try between them.
