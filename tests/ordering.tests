@@ -1,59 +1,12 @@
 // Orders and advice, through the public calls.
 import random
 import torchbreaks { Counter, Order, Outcome, Refusal, Report, Seam, Service, Torch, with_torch }
-
-port Station {
-  run(service: Str) -> Outcome
-}
-
-type WorkingStation {}
-
-WorkingStation is Station {
-  fn run(self, _service: Str) -> Outcome { :done }
+import ./helpers {
+  Station, WorkingStation, add, clean, clean_at, forecast, run_breaks, seams, tip, tip_at, weld,
+  weld_rest,
 }
 
 with Station = WorkingStation {}
-
-const clean = Service { name: "clean", interval: 100s, tolerance: 10s }
-const tip = Service { name: "tip", interval: 300s, tolerance: 30s }
-
-fn add(edit torch: Torch, service: Service) {
-  name = service.name
-  torch.register(service, () => Station.run(name))
-}
-
-fn seams(seconds: [Int]) -> List<Seam> {
-  seconds.map(length => Seam { name: "{length}", planned: length * 1s })
-}
-
-fn clean_at(boundary: Int) -> Order { Order { service: "clean", boundary } }
-fn tip_at(boundary: Int) -> Order { Order { service: "tip", boundary } }
-
-// Welds the next seam for `actual`, or for its planned time.
-fn weld(edit torch: Torch, actual: Duration? = none) {
-  bead = torch.start_seam()
-  time = actual else bead.seam.planned
-  torch.finish_seam(take bead, time)
-}
-
-fn run_breaks(edit torch: Torch) -> List<Text> { torch.run_breaks().map(report => "{report}") }
-
-// Welds the rest of the plan, and returns the reports.
-fn weld_rest(edit torch: Torch) -> List<Text> {
-  var reports = run_breaks(edit torch)
-  while not torch.seams_left().is_empty() {
-    weld(edit torch)
-    reports.append(run_breaks(edit torch))
-  }
-
-  reports
-}
-
-fn forecast(torch: Torch) -> Text {
-  torch.planned_breaks()
-    .map(each => "{each.service} {each.boundary}{if each.is_ordered { " ordered" } else { "" }}")
-    .join(", ")
-}
 
 test "an order moves the later breaks, and one where the service is due anyway runs once" {
   with_torch((edit torch) => {

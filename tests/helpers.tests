@@ -1,0 +1,53 @@
+// A pretend cell, for the tests that follow the tickets' cases.
+import torchbreaks { Order, Outcome, Seam, Service, Torch }
+
+pub port Station {
+  run(service: Str) -> Outcome
+}
+
+pub data WorkingStation {}
+
+pub WorkingStation is Station {
+  fn run(self, _service: Str) -> Outcome { :done }
+}
+
+pub const clean = Service { name: "clean", interval: 100s, tolerance: 10s }
+pub const tip = Service { name: "tip", interval: 300s, tolerance: 30s }
+
+pub fn add(edit torch: Torch, service: Service) {
+  name = service.name
+  torch.register(service, () => Station.run(name))
+}
+
+pub fn seams(seconds: [Int]) -> List<Seam> {
+  seconds.map(length => Seam { name: "{length}", planned: length * 1s })
+}
+
+pub fn clean_at(boundary: Int) -> Order { Order { service: "clean", boundary } }
+pub fn tip_at(boundary: Int) -> Order { Order { service: "tip", boundary } }
+
+// Welds the next seam for `actual`, or for its planned time.
+pub fn weld(edit torch: Torch, actual: Duration? = none) {
+  bead = torch.start_seam()
+  time = actual else bead.seam.planned
+  torch.finish_seam(take bead, time)
+}
+
+pub fn run_breaks(edit torch: Torch) -> List<Text> { torch.run_breaks().map(report => "{report}") }
+
+// Welds the rest of the plan, and returns the reports.
+pub fn weld_rest(edit torch: Torch) -> List<Text> {
+  var reports = run_breaks(edit torch)
+  while not torch.seams_left().is_empty() {
+    weld(edit torch)
+    reports.append(run_breaks(edit torch))
+  }
+
+  reports
+}
+
+pub fn forecast(torch: Torch) -> Text {
+  torch.planned_breaks()
+    .map(each => "{each.service} {each.boundary}{if each.is_ordered { " ordered" } else { "" }}")
+    .join(", ")
+}
