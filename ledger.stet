@@ -499,6 +499,16 @@ pub fn Ledger.finish_seam(edit self, take bead: Bead, actual: ArcTime) {
   @activity = :idle
 }
 
+// Counts a spoiled try, and goes back to the boundary before its seam. That boundary's orders were
+// dealt with before the try, so `is_ordered` isn't read from the schedule again.
+pub fn Ledger.scrap_try(edit self, take bead: Bead, spoiled: ArcTime) {
+  require @activity is :welding and @owns(bead)
+
+  Bead { .. } = take bead
+  for edit track in @tracks { track.counter.arc += spoiled }
+  @activity = :idle
+}
+
 // Starts a service's break, or returns none if it has none at this boundary.
 pub fn Ledger.start_break(edit self, track_index: Size) -> Break? {
   proved require @activity is :idle, track_index < @tracks.size

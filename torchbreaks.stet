@@ -82,7 +82,7 @@ pub fn Torch.new() -> Torch uses Random {
 
 fn Torch.empty(id: TorchId) -> Torch { Torch { ledger: Ledger.new(id), actions: Actions.new() } }
 
-// Adds a service. To carry on after a restart, pass the counter that was saved for it.
+// Adds a service. To carry on from an earlier run, pass the counter that was saved for it.
 pub fn Torch.register(
   edit self,
   service: Service,
@@ -374,6 +374,16 @@ pub fn Torch.finish_seam(edit self, take bead: Bead, actual: ArcTime) {
   }
 
   @ledger.finish_seam(take bead, actual)
+}
+
+// Adds a spoiled try's arc time to every counter, and starts the same seam again. It fails if that
+// time leaves a break due or the plan refused. The time is counted even then, and the torch is left
+// at the boundary before the seam, so `start_seam` begins the new try once the way is clear.
+pub fn Torch.restart_seam(edit self, take bead: Bead, spoiled: ArcTime) -> Bead fails Problem {
+  require @is_welding() and @owns(bead)
+
+  @ledger.scrap_try(take bead, spoiled)
+  @ledger.start_seam()
 }
 
 pub fn Torch.is_welding(self) -> Bool { @ledger.activity is :welding }

@@ -38,3 +38,11 @@ expect_error not-finished "_ = torch.run_breaks(); $finish"
 expect_error use-after-move "$finish; $finish"
 expect_error not-yours 'torchbreaks.Bead { .. } = take bead'
 expect_error private-field "torch.finish_seam(take torchbreaks.Bead { seam: bead.seam }, 1s); $finish"
+
+restart='again = torch.restart_seam(take bead, 1s)'
+finish_again='torch.finish_seam(take again, 1s)'
+check "$restart; $finish_again"
+expect_error not-finished "$restart; Console.print(again.seam.name)"
+expect_error not-finished '_ = torch.restart_seam(take bead, 1s)'
+expect_error use-after-move "$restart; $finish_again; $finish"
+expect_error use-after-move "$restart; Console.print(bead.seam.name); $finish_again"
