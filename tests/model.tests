@@ -1,7 +1,8 @@
 // Drives a torch through its public calls, and compares each answer with a slow model that's
 // written from SPEC.md and NOTES.md. The model counts whole seconds, and tries every placing.
 import torchbreaks {
-  Counter, Order, Outcome, PlannedBreak, Problem, Refusal, Report, Seam, Service, Torch, with_torch,
+  Bead, Counter, Order, Outcome, PlannedBreak, Problem, Refusal, Report, Seam, Service, Torch,
+  with_torch,
 }
 
 port Station {
@@ -107,6 +108,17 @@ fn Model.refusal(self) -> Refusal? {
 
 fn Model.due_services(self) -> List<Int> {
   range_of(@services.size).filter(index => @services[index].needs_break(@plan[@welded..]))
+}
+
+// The first thing that keeps the next seam from starting.
+fn Model.obstacle(self) -> Problem? {
+  if @welded == @plan.size { return :no_seam_left }
+  if @services.find_where(service => service.has_failed) is some(index) {
+    return :break_failed("{index}")
+  }
+
+  if @refusal() is some(refusal) { return :refused(refusal) }
+  :break_due("{try @due_services().first()}")
 }
 
 // Plays the rest of the plan with every action succeeding, and lists the breaks.
@@ -301,34 +313,39 @@ fn run_breaks(edit torch: Torch, edit model: Model, failing: u8) {
   expect Station.run.calls[calls_before..].map(call => call.args.index) == due
 }
 
-// Welds the next seam for `actual` seconds, or for its planned time.
-fn weld(edit torch: Torch, edit model: Model, actual: Seconds?) {
-  planned = model.plan.get(model.welded) else {
-    expect weld_for(edit torch, 0) fails :no_seam_left
+// Welds the next seam for `actual` seconds, or for its planned time, after these spoiled tries.
+fn weld(edit torch: Torch, edit model: Model, actual: Seconds?, spoiled: [FalseStart] = []) {
+  if model.obstacle() is some(obstacle) {
+    expect problem_of(() => weld_for(edit torch, 0)) == obstacle
     return
   }
 
-  seconds = actual else planned
-  problem = problem_of(() => {
-    bead = torch.start_seam()
-    check_mid_seam(edit torch, model) catch _ { panic("a call failed in the middle of a seam") }
-    torch.finish_seam(take bead, seconds * 1s)
-  })
+  var bead = torch.start_seam()
+  check_try(edit torch, model, bead)
+  for seconds in spoiled {
+    // A spoiled try brings no order nearer, and the next try is a seam like any other.
+    for edit service in model.services { service.arc += seconds }
+    bead = torch.restart_seam(take bead, seconds * 1s) catch problem {
+      expect model.obstacle() == problem
+      return
+    }
 
-  if model.services.find_where(service => service.has_failed) is some(index) {
-    expect problem == :break_failed("{index}")
-  } else if model.refusal() is some(refusal) {
-    expect problem == :refused(refusal)
-  } else if model.due_services().first() is some(index) {
-    expect problem == :break_due("{index}")
-  } else {
-    expect problem is none
-    for edit service in model.services { service = service.after(seconds) }
-    model.welded += 1
+    check_try(edit torch, model, bead)
   }
+
+  seconds = actual else model.plan[model.welded]
+  torch.finish_seam(take bead, seconds * 1s)
+  for edit service in model.services { service = service.after(seconds) }
+  model.welded += 1
 }
 
-// During a seam, the torch answers as it did just before, and turns down every change.
+// Checks a try that has just started. It can't fail, since that would drop the bead.
+fn check_try(edit torch: Torch, model: Model, bead: Bead) {
+  expect model.obstacle() is none and bead.seam == model.seams()[model.welded]
+  check_mid_seam(edit torch, model) catch _ { panic("a call failed in the middle of a seam") }
+}
+
+// During a seam, the torch answers as it stood at the try's start, and turns down every change.
 fn check_mid_seam(edit torch: Torch, model: Model) {
   expect torch.load([]) fails :mid_seam
   expect torch.run_breaks() fails :mid_seam
@@ -351,12 +368,17 @@ fn weld_for(edit torch: Torch, seconds: Seconds) {
   torch.finish_seam(take bead, seconds * 1s)
 }
 
+// The arc times of a seam's spoiled tries. They're short, so that a restart is often allowed.
+type FalseStart = Int where 0 <= it <= 4
+type FalseStarts = List<FalseStart> where it.size <= 3
+
 type Step =
   | register(Interval, Seconds, Seconds)
   | load(Plan)
   | run_breaks(u8)
   | weld(Seconds?)
   | service_and_weld(Seconds?)
+  | service_and_restart(FalseStarts, Seconds?)
 
 fn take_step(edit torch: Torch, edit model: Model, step: Step) {
   match step {
@@ -367,6 +389,10 @@ fn take_step(edit torch: Torch, edit model: Model, step: Step) {
     :service_and_weld(actual) => {
       run_breaks(edit torch, edit model, 0)
       weld(edit torch, edit model, actual)
+    }
+    :service_and_restart(spoiled, actual) => {
+      run_breaks(edit torch, edit model, 0)
+      weld(edit torch, edit model, actual, spoiled)
     }
   }
 }
@@ -402,6 +428,7 @@ fn Wish.order(self, here: Int) -> Order { Order { service: "{@service}", boundar
 type OrderingStep =
   | plain(Step)
   | service_and_weld
+  | service_and_restart(FalseStarts)
   | order(Wishes)
   | load(Plan, Wishes)
   | withdraw(Wish)
@@ -424,6 +451,8 @@ test "a torch that's given orders agrees with the model" (
       match step {
         :plain(plain) => take_step(edit torch, edit model, plain)
         :service_and_weld => take_step(edit torch, edit model, :service_and_weld(none))
+        :service_and_restart(spoiled) =>
+          take_step(edit torch, edit model, :service_and_restart(spoiled, none))
         :order(wishes) => give_orders(edit torch, edit model, wishes.map(wish => wish.order(here)))
         :load(next_plan, wishes) =>
           load(edit torch, edit model, next_plan, wishes.map(wish => wish.order(0)))

@@ -91,3 +91,22 @@ test "each torch accepts its own bead, and no other" (cell: Cell, swaps: List<(u
   expect Witness.accepted.calls.map(call => call.args.arc)
     == List.filled_by(first_wrong else cell.size, owner => cell[owner] * 10s + (owner + 1) * 1s)
 }
+
+test "a torch's seam can be restarted with its own bead, and no other" {
+  is_swapped = each(false, true)
+  has_panicked = panics(() => {
+    var lead = torch_after(0), trail = torch_after(0)
+    var lead_bead = lead.start_seam(), trail_bead = trail.start_seam()
+    if is_swapped { swap(edit lead_bead, edit trail_bead) }
+    lead_bead = lead.restart_seam(take lead_bead, 3s)
+    Witness.accepted(lead.counter("clean")?.arc else panic("it was registered"))
+
+    lead.finish_seam(take lead_bead, 10s)
+    trail.finish_seam(take trail_bead, 10s)
+    Witness.accepted(trail.counter("clean")?.arc else panic("it was registered"))
+  })
+
+  expect has_panicked == is_swapped
+  expect Witness.accepted.calls.map(call => call.args.arc)
+    == if is_swapped { [] } else { [3s, 10s] }
+}
