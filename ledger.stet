@@ -189,10 +189,12 @@ pub type Ledger {
   claim if @activity is :welding { @boundary < @timeline.seams.size }
   claim every track in @tracks { track.schedule.timeline == @timeline }
 
-  // No seam is welded past an order, and none is for a boundary that the plan doesn't have.
+  // No seam is welded past an order or a failure.
   claim if @activity is :welding {
-    every track in @tracks { not track.is_ordered }
+    every track in @tracks { not track.is_ordered and not track.counter.has_failed }
   }
+
+  // No order is for a boundary that the plan doesn't have.
   claim every track in @tracks {
     every boundary in track.schedule.orders.boundaries { boundary <= @timeline.seams.size }
   }
@@ -503,6 +505,9 @@ pub fn Ledger.finish_seam(edit self, take bead: Bead, actual: ArcTime) {
 // dealt with before the try, so `is_ordered` isn't read from the schedule again.
 pub fn Ledger.scrap_try(edit self, take bead: Bead, spoiled: ArcTime) {
   require @activity is :welding and @owns(bead)
+  claim never panics
+  claim @activity is :idle and @timeline == old @timeline and @boundary == old @boundary
+  claim @has_only_arc_added(old self, spoiled)
 
   Bead { .. } = take bead
   for edit track in @tracks { track.counter.arc += spoiled }
@@ -593,6 +598,14 @@ pub spec fn Ledger.has_only_orders_changed(self, before: Ledger) -> Bool {
     and @timeline == before.timeline
     and @boundary == before.boundary
     and @activity == before.activity
+}
+
+// Whether every counter has gained just this arc time, and each track is otherwise as it was.
+pub spec fn Ledger.has_only_arc_added(self, before: Ledger, arc: ArcTime) -> Bool {
+  @tracks.size == before.tracks.size and every i, track in before.tracks {
+    @tracks[i]
+      == Track { ..track, counter: Counter { ..track.counter, arc: track.counter.arc + arc } }
+  }
 }
 
 spec fn Ledger.is_valid(self, order: Order, first: Int, last: Int) -> Bool {

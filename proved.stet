@@ -44,6 +44,38 @@ pub fn weld_as_planned(edit torch: Torch, index: Size, name: Str) -> List<Size>?
   }
 }
 
+// However often a seam is restarted, each try is counted once on every counter, and the plan moves
+// on by just that seam.
+pub fn weld_in_tries(edit torch: Torch, spoiled: [ArcTime], actual: ArcTime) fails Problem {
+  claim if succeeds {
+    torch.seams_left() == (old torch).seams_left()[1..]
+      and has_gained(old torch, torch, spoiled.sum(time => time.micros()) + actual.micros())
+  } else {
+    torch.seams_left() == (old torch).seams_left()
+  }
+
+  var bead = torch.start_seam()
+  for at, time in spoiled {
+    invariant torch.is_welding() and torch.owns(bead) and bead.seam == (old torch).seams_left()[0]
+    invariant torch.seams_left() == (old torch).seams_left()
+    invariant has_gained(old torch, torch, spoiled[..at].sum(each => each.micros()))
+
+    bead = torch.restart_seam(take bead, time)
+  }
+
+  torch.finish_seam(take bead, actual)
+}
+
+// A restart after no arc time always gives a bead.
+pub fn restart_at_once(edit torch: Torch, actual: ArcTime) fails Problem {
+  proved require torch.state().is_ready()
+  claim succeeds
+
+  first = torch.start_seam()
+  second = torch.restart_seam(take first, 0s)
+  torch.finish_seam(take second, actual)
+}
+
 // Giving the advised orders makes the loaded plan work.
 pub fn follow_advice(edit torch: Torch) fails Problem {
   proved require torch.state().can_advise()
@@ -166,6 +198,15 @@ spec fn is_on_course(torch: Torch, index: Int, name: Str) -> Bool {
     and torch.state().plan_works()
     and 0 <= index < torch.state().tracks.size
     and torch.state().tracks[index].schedule.service.name == name
+}
+
+// Whether every counter has gained this many microseconds, up to the largest Duration.
+spec fn has_gained(before: Torch, after: Torch, micros: Int) -> Bool {
+  after.state().tracks.size == before.state().tracks.size
+    and every i, track in before.state().tracks {
+      after.state().tracks[i].counter.arc.micros()
+        == min(track.counter.arc.micros() + micros, 1 << 60)
+    }
 }
 
 // What `planned_breaks` is proved to list for this service.

@@ -381,6 +381,29 @@ pub fn Torch.finish_seam(edit self, take bead: Bead, actual: ArcTime) {
 // at the boundary before the seam, so `start_seam` begins the new try once the way is clear.
 pub fn Torch.restart_seam(edit self, take bead: Bead, spoiled: ArcTime) -> Bead fails Problem {
   require @is_welding() and @owns(bead)
+  claim never panics
+  claim never uses Actions.run
+
+  // Whether or not the new try starts, the spoiled one is counted, and the torch keeps its place.
+  claim @ledger.has_only_arc_added(old @ledger, spoiled)
+  claim @ledger.timeline == old @ledger.timeline and @ledger.boundary == old @ledger.boundary
+  claim @seams_left() == (old self).seams_left()
+
+  claim succeeds == (@ledger.plan_works() and not @ledger.has_break_due())
+  claim @is_welding() == succeeds
+  claim if succeeds { @owns(result) and result.seam == @seams_left()[0] }
+  claim if fails problem {
+    (problem is :refused(_) | :break_due(_)) and @ledger.explains_start(problem)
+  }
+
+  // No new try starts after a failed action, or if it's planned to outlast a service's interval.
+  claim if succeeds {
+    every track in @ledger.tracks {
+      not track.counter.has_failed
+        and track.counter.arc.micros() + result.seam.planned.micros()
+          <= track.schedule.service.interval.micros()
+    }
+  }
 
   @ledger.scrap_try(take bead, spoiled)
   @ledger.start_seam()
