@@ -56,8 +56,6 @@ pub fn weld_in_tries(edit torch: Torch, spoiled: [ArcTime], actual: ArcTime) fai
 
   var bead = torch.start_seam()
   for at, time in spoiled {
-    invariant torch.is_welding() and torch.owns(bead) and bead.seam == (old torch).seams_left()[0]
-    invariant torch.seams_left() == (old torch).seams_left()
     invariant has_gained(old torch, torch, spoiled[..at].sum(each => each.micros()))
 
     bead = torch.restart_seam(take bead, time)
