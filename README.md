@@ -37,12 +37,13 @@ demo/main.stet is a longer program, with a seam that runs over, an action that f
 | Call | What it does |
 |-|-|
 | `with_torch(work)` | Gives `work` a new torch. For several, call `Torch.new()` inside `runs.keeping`, and grant the package `may use Random`, for their ids. Put any `with` that an action needs outside either call. |
-| `register(service, action, counter)` | Adds a service. The counter is optional, and lets you carry on after a restart. |
+| `register(service, action, counter)` | Adds a service. The counter is optional, and lets you carry on from an earlier run. |
 | `load(seams, orders)` | Replaces what's left of the plan, or refuses it and changes nothing. The orders are optional, and are counted in. Counters carry over, and so do the orders for the current boundary. Later ones are dropped. |
 | `planned_breaks()` | Lists the breaks to come. Boundary i is just before seam i, counting from 0. |
 | `run_breaks()` | Runs this boundary's actions, and reports each outcome. Call it before each seam and after the last. Call it again to retry one that failed. |
 | `start_seam()` | Returns a `Bead`, or fails if a break is due or has failed, or the plan no longer works. |
 | `finish_seam(bead, actual)` | Adds the actual arc time to every counter. A program that could drop a bead doesn't compile. |
+| `restart_seam(bead, spoiled)` | Adds a spoiled try's arc time to every counter, and returns a new bead for the same seam. It fails if that leaves a break due or the plan refused, and the time is counted even then. |
 | `order(orders)` | Orders extra breaks, at any boundary from the current one to the one after the last seam. Each stands until its action succeeds. It's accepted even if it leaves the plan refused. |
 | `withdraw(order)` | Takes back an order that stands. It doesn't clear a failure. |
 | `advice()`, `advice_for(seams)` | List the fewest further orders that make the rest of the loaded plan work, or a new one. They change nothing. |
@@ -53,7 +54,7 @@ A call that's turned down fails with a `Problem`, which prints as a sentence. It
     the plan is refused: "clean" falls due 20s into seam "cap" (index 1), and may be at most 10s early
 
 ## Where a break goes
-A break's window runs from its tolerance before its due time to the due time. It goes at the last boundary in that window from which the rest of the plan can still be welded. Breaks are placed again after each seam, from its actual arc time, so they can move, and a plan that was accepted can be refused partway.
+A break's window runs from its tolerance before its due time to the due time. It goes at the last boundary in that window from which the rest of the plan can still be welded. Breaks are placed again after each seam and each restart, from its actual arc time, so they can move, and a plan that was accepted can be refused partway.
 
 A break leaves no margin for a seam that runs over. To get one, register a shorter interval.
 
@@ -93,9 +94,44 @@ clean at boundary 2, as ordered, after 85s of arc: done
 ```
 No orders help if a seam is longer than an interval. Advice then fails with a refusal that names the seam.
 
-To clean a spattered nozzle now, give `Order { service: "clean", boundary }`, where `boundary` is how many of the plan's seams have been welded, and call `run_breaks`.
+To clean a spattered nozzle now, give `Order { service: "clean", boundary }`, where `boundary` is how many of the plan's seams have been finished, and call `run_breaks`.
 
 An order for the current boundary costs next to nothing. Advice takes a pass over the plan, and so does each call that orders or withdraws at a later boundary. That's a tenth or two of a second for each service on a million seams, so give many orders in one call.
+
+## Restarting a seam
+If the arc goes out, hand in the bead with the arc time of the spoiled try. You get a new bead for the same seam, with its whole planned time. The plan, its numbering and the standing orders stay as they are. When you finish the seam, give the time of the last try alone.
+
+```stet
+import cell/torchbreaks { Seam, Service }
+
+fn main() {
+  torchbreaks.with_torch((edit torch) => {
+    torch.register(Service { name: "clean", interval: 100s, tolerance: 30s }, () => :done)
+    torch.load([Seam { name: "root", planned: 60s }])
+
+    var bead = torch.start_seam()
+    for spoiled in [25s, 50s] {  // The arc goes out twice.
+      Console.print("restarting {bead.seam.name} after {spoiled}")
+      bead = torch.restart_seam(take bead, spoiled) catch problem {
+        // The spoiled time is already counted, and the torch is at the boundary before the seam.
+        Console.print("{problem}")
+        if problem is :refused(_) { torch.order(torch.advice()) }
+        for report in torch.run_breaks() { Console.print("{report}") }
+        torch.start_seam()
+      }
+    }
+
+    torch.finish_seam(take bead, 60s)
+  })
+}
+```
+```
+restarting root after 25s
+restarting root after 50s
+"clean" has to run before the next seam
+clean at boundary 0, after 75s of arc: done
+```
+A restart runs no action, and the new try has to pass the same checks as any seam. So if the spoiled time leaves a break due or the plan refused, the restart fails with `:break_due` or `:refused`, and gives no bead. Unlike other calls that fail, it has still done something: the time is counted, and the seam is no longer being welded. Deal with the problem as at any boundary, and `start_seam` then begins the new try.
 
 ## What's proved
 These hold for the calls that you make on a `Torch`, whatever the times are and whatever an action returns.
@@ -116,7 +152,14 @@ Seams
 - No seam starts while an action has failed, while an order for the boundary just before it stands, or if its planned time would take a counter past its interval.
 - `start_seam` succeeds exactly when the torch is between seams, a seam is left, no break is due, and each service has some placing of its breaks that finishes the plan. Otherwise it changes nothing, and gives a reason that's true.
 - Once every action at a boundary has succeeded, the next seam of a plan that still works does start.
-- If a plan works and its seams take their planned times, it's welded to its end unless an action fails, and each service has just the breaks that `planned_breaks` listed.
+- If a plan works and its seams take their planned times, with no restart, it's welded to its end unless an action fails, and each service has just the breaks that `planned_breaks` listed.
+
+Restarts
+- A restart adds the spoiled try's exact time to every counter, up to the largest Duration, whether or not it succeeds. However often a seam is restarted on the way to its finish, each try is counted just once.
+- It leaves the plan, its numbering, the seams that are left and the standing orders as they were, and runs no action. Its bead is for the first seam that's left.
+- It succeeds exactly when, with the new counters, no break is due and each service has some placing of its breaks that finishes the plan. Otherwise the torch is left between seams, and the problem is a true `:break_due` or `:refused`.
+- No new try starts if its planned time would take a counter past its interval.
+- Restarting a seam that has just started, after no arc time, always succeeds.
 
 Plans
 - Between seams, `load` accepts a plan exactly when its orders are valid, each service has some placing of its breaks that works with those and the ones that carry over, and the plan is under about 36,000 years long. Otherwise it changes nothing.
@@ -135,7 +178,7 @@ Advice
 - Between seams, advice fails exactly when a seam that's left is longer than an interval, and then no orders would help, or when a new plan is too long to load. The refusal names the first such seam, and the first service that it outlasts.
 - Ordering, withdrawing and advice are turned down during a seam.
 
-No index, sum or conversion in the package can panic. `register`, `load`, `planned_breaks`, `start_seam`, `finish_seam`, `counter`, `order`, `withdraw`, `standing_orders`, `advice` and `advice_for` can't panic at all, apart from the checks at run time below.
+No index, sum or conversion in the package can panic. `register`, `load`, `planned_breaks`, `start_seam`, `finish_seam`, `restart_seam`, `counter`, `order`, `withdraw`, `standing_orders`, `advice` and `advice_for` can't panic at all, apart from the checks at run time below.
 
 ### Where the proofs stop
 - They say nothing about what an action does, or about a call whose action panics or never returns. Those about which actions run assume that an action doesn't itself call `run_breaks` on another torch.
@@ -144,12 +187,12 @@ No index, sum or conversion in the package can panic. `register`, `load`, `plann
 - They see an action's outcome through `Actions.run`, a one-line function that can't alter it. No code outside actions.stet can call an action in any other way once it's registered. That `run` calls the action at the given index, just once, is only tested.
 
 ## What's only tested
-- The wording of reports and problems, and which problem `start_seam` gives when several are true.
+- The wording of reports and problems, and which problem `start_seam` or `restart_seam` gives when several are true.
 - `with_torch` gives its work a new torch, and passes on its result or failure.
 - A torch from `Torch.new` tells its own bead from any other.
 - A program that drops, invents or reuses a bead doesn't compile (test/misuse.sh).
 
-The tests also compare the torch with a search of every placing, and its advice with a search of every set of orders. test/long_plan.stet welds a million seams, and test/long_advice.stet advises on, loads and welds a million that need thousands of orders.
+The tests also compare the torch with a search of every placing, and its advice with a search of every set of orders. test/long_plan.stet welds a million seams, test/long_restarts.stet restarts each of a million twice, and test/long_advice.stet advises on, loads and welds a million that need thousands of orders.
 
 ## What's checked at run time
-An interval and a planned time have to be above zero, and a tolerance and an actual time can't be negative. A call that breaks this panics, so check a number from outside with `PositiveArcTime.of` or `ArcTime.of`. `finish_seam` panics if the torch isn't welding, or if it's given another torch's bead, which `owns` tells you beforehand. It can't tell apart the torches of two `with_torch` calls, so don't pass a bead from one such call to another.
+An interval and a planned time have to be above zero, and a tolerance and an actual or spoiled time can't be negative. A call that breaks this panics, so check a number from outside with `PositiveArcTime.of` or `ArcTime.of`. `finish_seam` and `restart_seam` panic if the torch isn't welding, or if they're given another torch's bead, which `owns` tells you beforehand. They can't tell apart the torches of two `with_torch` calls, so don't pass a bead from one such call to another.
