@@ -134,36 +134,38 @@ clean at boundary 0, after 75s of arc: done
 A restart runs no action, and the new try has to pass the same checks as any seam. So if the spoiled time leaves a break due or the plan refused, the restart fails with `:break_due` or `:refused`, and gives no bead. Unlike other calls that fail, it has still done something: the time is counted, and the seam is no longer being welded. Deal with the problem as at any boundary, and `start_seam` then begins the new try.
 
 ## What's proved
-These hold for the calls that you make on a `Torch`, whatever the times are and whatever an action returns.
+These hold for the calls that you make on a `Torch`, whatever the times are and whatever an action returns. They use two terms:
+- A plan *works* if its remaining seams can be welded in their planned times, with every ordered break taken and each other break in its window.
+- A service *needs a break* at a boundary if it's ordered there, it has failed, it has reached its interval, or it can finish the plan with a break there and not without one. So it can need one before its due time.
 
 Breaks
 - No action runs during a seam, and no seam starts during a break.
-- No break starts more than its tolerance before it's due, unless it's ordered or it's the retry of one that failed.
-- `run_breaks` runs a service's action exactly when it's ordered at this boundary, it has failed, it has reached its interval, or that service can finish the plan with a break here and not without one. Those actions run once each, in the order they were registered, and each gets one report.
-- `planned_breaks` lists each break to come once, in order, and no others. It fails exactly when the rest of the plan can't be welded.
-- No placing that finishes the plan gives a service fewer breaks than `planned_breaks` lists.
+- No break starts more than its tolerance before its due time, unless it's ordered or it's the retry of one that failed.
+- `run_breaks` runs the actions of just those services that need a break. They run once each, in the order they were registered, and each gets one report.
+- `planned_breaks` lists each break to come once, in order, and no others. It fails exactly when the plan doesn't work.
+- `planned_breaks` gives each service the fewest breaks that its windows and standing orders allow.
 
 Counters
-- Finishing a seam adds its exact actual time to every counter, up to the largest Duration, and `counter` gives the named service's own.
+- Finishing a seam adds its exact actual time to every counter, and `counter` gives the named service's own.
 - A counter resets only when its own action returns `:done`. A failure leaves its arc time as it was, and marks it as failed. The report has the outcome that the action returned.
 - No other call takes time off a counter or clears a failure.
 
 Seams
 - No seam starts while an action has failed, while an order for the boundary just before it stands, or if its planned time would take a counter past its interval.
-- `start_seam` succeeds exactly when the torch is between seams, a seam is left, no break is due, and each service has some placing of its breaks that finishes the plan. Otherwise it changes nothing, and gives a reason that's true.
+- `start_seam` succeeds exactly when the torch is between seams, a seam is left, the plan works, and no service needs a break. Otherwise it changes nothing, and gives a reason that's true.
 - Once every action at a boundary has succeeded, the next seam of a plan that still works does start.
-- If a plan works and its seams take their planned times, with no restart, it's welded to its end unless an action fails, and each service has just the breaks that `planned_breaks` listed.
+- A plan that works is welded to its end, with just the breaks that `planned_breaks` listed, if each seam takes its planned time and each action succeeds. That assumes you restart no seam, and change no order or service on the way.
 
 Restarts
-- A restart adds the spoiled try's exact time to every counter, up to the largest Duration, whether or not it succeeds. However often a seam is restarted on the way to its finish, each try is counted just once.
+- A restart adds the spoiled try's exact time to every counter, even if the restart fails. However often a seam is restarted, each try is counted just once.
 - It leaves the plan, its numbering, the seams that are left and the standing orders as they were, and runs no action. Its bead is for the first seam that's left.
-- It succeeds exactly when, with the new counters, no break is due and each service has some placing of its breaks that finishes the plan. Otherwise the torch is left between seams, and the problem is a true `:break_due` or `:refused`.
+- It succeeds exactly when, with the new counters, the plan works and no service needs a break. Otherwise the torch is left between seams, and `:break_due` or `:refused` gives a reason that's true.
 - No new try starts if its planned time would take a counter past its interval.
 - Restarting a seam that has just started, after no arc time, always succeeds.
 
 Plans
-- Between seams, `load` accepts a plan exactly when its orders are valid, each service has some placing of its breaks that works with those and the ones that carry over, and the plan is under about 36,000 years long. Otherwise it changes nothing.
-- A refusal names the first seam that some service can't get past with any placing, even partway through a plan. It has that seam's index, name and planned time, and how far into it the service falls due at best. On a tie, it names the service that was registered first.
+- Between seams, `load` accepts a plan exactly when its orders are valid, it works with those and the ones that carry over, and it's under about 36,000 years long. Otherwise it changes nothing.
+- A refusal, other than one from advice, names the first seam that some service can't get past wherever its breaks go, even partway through a plan. It has that seam's index, name and planned time, and how far into it the service falls due at best. On a tie, it names the service that was registered first.
 - Between seams, `register` accepts a service exactly when its name is new, and keeps its counter and action as they were given.
 
 Orders
@@ -174,17 +176,18 @@ Orders
 
 Advice
 - Giving the advised orders makes the loaded plan work, and a new plan is accepted with the orders that were advised for it.
-- No orders that make the plan work give a service fewer than the advice does, or as many and later. Advice is listed as standing orders are.
-- Between seams, advice fails exactly when a seam that's left is longer than an interval, and then no orders would help, or when a new plan is too long to load. The refusal names the first such seam, and the first service that it outlasts.
+- Advice gives each service the fewest further orders that make the plan work, and of equally few, the latest. They're listed in the same order as standing orders.
+- Between seams, advice fails exactly when a new plan is too long to load, or a seam that's left is longer than an interval. No orders would get past such a seam. The refusal names the first one, and the first service that it outlasts.
 - Ordering, withdrawing and advice are turned down during a seam.
 
 No index, sum or conversion in the package can panic. `register`, `load`, `planned_breaks`, `start_seam`, `finish_seam`, `restart_seam`, `counter`, `order`, `withdraw`, `standing_orders`, `advice` and `advice_for` can't panic at all, apart from the checks at run time below.
 
 ### Where the proofs stop
 - They say nothing about what an action does, or about a call whose action panics or never returns. Those about which actions run assume that an action doesn't itself call `run_breaks` on another torch.
-- They treat an order as making its service due at that boundary. It's proved that this accepts the same plans as a break that has to run there. That it gives the same breaks and refusals is only tested.
-- They take the actual times that you give as true. A seam that runs over can pass a due time.
-- They see an action's outcome through `Actions.run`, a one-line function that can't alter it. No code outside actions.stet can call an action in any other way once it's registered. That `run` calls the action at the given index, just once, is only tested.
+- They treat an order as bringing its service's due time forward to that boundary. It's proved that this accepts the right plans. That it also places the other breaks correctly, and names the right seam in a refusal, is only tested.
+- They take your word for when a seam or a try ends, and for its arc time. A seam that runs over can pass a due time.
+- A counter stops growing at the largest Duration, which is about 36,000 years.
+- Every action is called by one line, `Actions.run` in actions.stet, which can't alter its outcome. That this line calls the right service's action, just once, is only tested.
 
 ## What's only tested
 - The wording of reports and problems, and which problem `start_seam` or `restart_seam` gives when several are true.
