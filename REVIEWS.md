@@ -19,3 +19,23 @@ All of it was from a separate project that added the package.
 - Actions that wait and write a file, and two that are cut short by one time limit and then retried. A program that tries to use a torch after its action has panicked, by `tasks.isolated`, doesn't compile.
 - A million seams that are equal, random, rising or falling, under six intervals and tolerances, with up to 640,000 orders. With one service, each call took under 0.3s and welding the plan under 1s. Ten services on a million seams, and a thousand on a thousand, cost about that much for each service and seam.
 - Following advice at each refusal, with 5% drift. Each refusal costs a pass over the plan, as README.md says, so the total grows with the square of its length: 0.1s for 10,000 seams and 12s for 100,000. That's 15ms for each refusal, which only a simulation would notice.
+
+## 2027-01-07, at 334ecd8
+No bug was found. This review looked where the one above didn't, and that one's two questions are still open.
+
+### For the owner to decide
+Both follow from rules that README.md or NOTES.md gives, and each could hurt a user.
+
+1. **After the arc goes out, the operator can't clean the nozzle before the new try, or stop there.** With "clean" every 100s and a tolerance of 10s, load two seams of 30s, and restart seam 0 after 5s. Ordering a cleaning is then turned down with "a seam is being welded", as the ticket's case 7 asks. Unless a restart happens to fail, the only way to be rid of the bead is `finish_seam`, and one seam is then left, though none has been welded. The caller has to load the plan again, which drops the later orders and, past seam 0, changes the numbering. Restarts were meant to avoid that, and a spattered nozzle is a likely reason for the arc to go out. Should a caller be able to hand in a spoiled try and stay at the boundary?
+2. **Taking back many orders on a very long plan takes minutes.** With one service, load a million seams, and order a break at every thousandth boundary. That one call takes 0.1s, and withdrawing the same 1,000 orders takes 110s. On 10,000 seams it takes 0.7s. README.md gives the cost and says to give many orders in one call, but `withdraw` takes only one. Loading the plan again is quick, but changes the numbering once a seam has been welded. Should `withdraw` take a list?
+
+### What was tried
+All of it was from a separate project that added the package.
+- 5,000 shifts of 60 seams, with up to five services, drift, restarts and advice, each run in several ways that should agree. The times were scaled from 1us up to a plan of nearly the largest Duration. Each service was run alone. The counters, orders and seams were moved to a new torch at every third seam. The breaks always agreed, as they did with 500 torches welding at once in tasks, and with 50 in one scope.
+- Three torches at once in a simulation that loses and delays their actions' calls. No seam started after a failure or passed the interval, and every report had the right arc time.
+- Losing or copying a bead by a list, an optional, a Box, a Frozen, a generic function, a failure, `..`, a time limit or a race. None compiles.
+- Actions that use their own torch, a local that changes or a `with` inside `with_torch`, and a torch that's used in a nested `with_torch`. None compiles. Actions that are registered in a loop each keep their own values.
+- Zero and negative times in an optimized build, as an interval, a tolerance, a saved counter, a planned time and an actual time. Just those that README.md rules out panic. Refusals that miss by 1us print their times exactly, for intervals from 100s to 48h.
+- `stet release` of the package, and of a caller that has no grants, says `must only panic explicitly` and services a spare torch from an action. Both pass.
+- Memory. Each service adds about 77 MB on a million seams with short names, so ten take 0.9 GB. Loading and welding a million short plans on one torch stays at 13 MB.
+- Calls before every seam. Ordering, withdrawing and running a break at the current boundary takes 0.3s in all for a million seams. `planned_breaks` takes 0.4s in all for 10,000 seams and 61s for 100,000. That's under 1ms a call, which only a simulation would notice.
