@@ -74,6 +74,21 @@ pub fn restart_at_once(edit torch: Torch, actual: ArcTime) fails Problem {
   torch.finish_seam(take second, actual)
 }
 
+// However long a spoiled try took, the torch can stop before its seam with that time counted once,
+// and takes any orders that it would have taken before the try.
+pub fn stop_after_false_start(edit torch: Torch, spoiled: ArcTime, orders: [Order]) fails Problem {
+  spec before = (old torch).state()
+  proved require before.is_ready()
+  proved require before.can_order(orders, before.boundary, before.timeline.seams.size)
+  claim succeeds and not torch.is_welding()
+  claim torch.seams_left() == (old torch).seams_left()
+    and has_gained(old torch, torch, spoiled.micros())
+
+  bead = torch.start_seam()
+  torch.finish_seam(take bead, spoiled)
+  torch.order(orders)
+}
+
 // Giving the advised orders makes the loaded plan work.
 pub fn follow_advice(edit torch: Torch) fails Problem {
   proved require torch.state().can_advise()
