@@ -1,7 +1,7 @@
 # Notes
 
 ## Open questions about the spec
-- What should a restart do when the spoiled try leaves a break due, or the plan refused? It's meant to give back a bead and run no action, but that could weld past an interval, against rule 2. So the new try is held to the same checks as any seam, and the restart fails without a bead (see Restarts). That includes a try that would itself fit, when only a later seam is in trouble.
+None.
 
 ## Rules that must always hold
 1. A break never starts in the middle of a bead, and no seam starts during a break.
@@ -13,7 +13,7 @@
 7. A seam is only ended or restarted on the torch that started it. The torches of two `with_torch` calls can't be told apart, since a program with one torch needs no access to randomness.
 8. No seam starts while an order for the boundary just before it stands.
 9. Giving the advised orders makes the plan work, and no fewer would.
-10. A restart never skips a seam, or goes back to a finished one.
+10. After a spoiled try, whether it's restarted or handed in, its seam is still the next to be welded.
 
 ## Other rules
 - A failed action is due at once, whatever its counter reads, even under a new plan or when it's registered again with its saved counter. The boundary's other breaks still run.
@@ -45,9 +45,10 @@ Advice
 - If a seam that's still to be welded is longer than some interval, advice fails with a refusal. That names the first such seam, and of the services that it outlasts, the one registered first. Its `due_after` is the whole interval.
 - Advice and standing orders are listed by boundary, then in the order of registration.
 
-Restarts
-- A restart takes the bead and the spoiled try's arc time, which may be zero, and gives a bead for the same seam. It runs no action, and can be repeated.
+Spoiled tries
+- Handing in takes the bead and the spoiled try's arc time, which may be zero. It runs no action and is never turned down. The torch is then at the boundary before the same seam, where every call works as at any boundary.
+- A restart takes the same, and gives a bead for the same seam. It runs no action, and can be repeated.
 - The new try has the seam's whole planned time, and the breaks to come are placed from the new counters.
 - The plan, its numbering and the standing orders stay as they are. An order that was carried out or withdrawn doesn't come back.
-- A restart fails as `start_seam` would with the new counters: with `:refused`, or else with `:break_due`. The spoiled time is still counted and the bead is used up. The torch is then at the boundary before the same seam, and `start_seam` begins the new try once the way is clear.
+- A restart fails as `start_seam` would with the new counters: with `:refused`, or else with `:break_due`, even if only a later seam is in trouble. The spoiled time is still counted and the bead is used up. The torch is then at the boundary before the same seam, and `start_seam` begins the new try once the way is clear.
 - So a service can have more than one break at a boundary, with a spoiled try between them.

@@ -43,6 +43,7 @@ demo/main.stet is a longer program, with a seam that runs over, an action that f
 | `run_breaks()` | Runs this boundary's actions, and reports each outcome. Call it before each seam and after the last. Call it again to retry one that failed. |
 | `start_seam()` | Returns a `Bead`, or fails if a break is due or has failed, or the plan no longer works. |
 | `finish_seam(bead, actual)` | Adds the actual arc time to every counter. A program that could drop a bead doesn't compile. |
+| `hand_in(bead, spoiled)` | Adds a spoiled try's arc time to every counter, and leaves the torch at the boundary before the same seam. It's never turned down. |
 | `restart_seam(bead, spoiled)` | Adds a spoiled try's arc time to every counter, and returns a new bead for the same seam. It fails if that leaves a break due or the plan refused, and the time is counted even then. |
 | `order(orders)` | Orders extra breaks, at any boundary from the current one to the one after the last seam. Each stands until its action succeeds. It's accepted even if it leaves the plan refused. |
 | `withdraw(order)` | Takes back an order that stands. It doesn't clear a failure. |
@@ -54,7 +55,7 @@ A call that's turned down fails with a `Problem`, which prints as a sentence. It
     the plan is refused: "clean" falls due 20s into seam "cap" (index 1), and may be at most 10s early
 
 ## Where a break goes
-A break's window runs from its tolerance before its due time to the due time. It goes at the last boundary in that window from which the rest of the plan can still be welded. Breaks are placed again after each seam and each restart, from its actual arc time, so they can move, and a plan that was accepted can be refused partway.
+A break's window runs from its tolerance before its due time to the due time. It goes at the last boundary in that window from which the rest of the plan can still be welded. Breaks are placed again after each seam and each spoiled try, from its actual arc time, so they can move, and a plan that was accepted can be refused partway.
 
 A break leaves no margin for a seam that runs over. To get one, register a shorter interval.
 
@@ -99,7 +100,7 @@ To clean a spattered nozzle now, give `Order { service: "clean", boundary }`, wh
 An order for the current boundary costs next to nothing. Advice takes a pass over the plan, and so does each call that orders or withdraws at a later boundary. That's a tenth or two of a second for each service on a million seams, so give many orders in one call.
 
 ## Restarting a seam
-If the arc goes out, hand in the bead with the arc time of the spoiled try. You get a new bead for the same seam, with its whole planned time. The plan, its numbering and the standing orders stay as they are. When you finish the seam, give the time of the last try alone.
+If the arc goes out, give `restart_seam` the bead and the arc time of the spoiled try. You get a new bead for the same seam, with its whole planned time. The plan, its numbering and the standing orders stay as they are. When you finish the seam, give the time of the last try alone.
 
 ```stet
 import cell/torchbreaks { Seam, Service }
@@ -133,6 +134,34 @@ clean at boundary 0, after 75s of arc: done
 ```
 A restart runs no action, and the new try has to pass the same checks as any seam. So if the spoiled time leaves a break due or the plan refused, the restart fails with `:break_due` or `:refused`, and gives no bead. Unlike other calls that fail, it has still done something: the time is counted, and the seam is no longer being welded. Deal with the problem as at any boundary, and `start_seam` then begins the new try.
 
+## Handing in a spoiled try
+To clean the nozzle before the new try, or to stop there, call `hand_in` in place of `restart_seam`. It counts the spoiled try's arc time, which may be zero, runs no action, and gives no new bead. The plan, its numbering and the standing orders stay as they are.
+
+```stet
+import cell/torchbreaks { Order, Seam, Service }
+
+fn main() {
+  torchbreaks.with_torch((edit torch) => {
+    torch.register(Service { name: "clean", interval: 100s, tolerance: 10s }, () => :done)
+    torch.load([Seam { name: "root", planned: 30s }, Seam { name: "cap", planned: 30s }])
+
+    spoiled = torch.start_seam()
+    torch.hand_in(take spoiled, 5s)  // The arc goes out.
+    torch.order([Order { service: "clean", boundary: 0 }])
+    for report in torch.run_breaks() { Console.print("{report}") }
+
+    bead = torch.start_seam()
+    Console.print("welding {bead.seam.name}")
+    torch.finish_seam(take bead, 30s)
+  })
+}
+```
+```
+clean at boundary 0, as ordered, after 5s of arc: done
+welding root
+```
+Handing in succeeds even if it leaves a break due or the plan refused. The torch is then at the boundary before the same seam, where every call works as at any boundary, and the next `start_seam` is checked like any other.
+
 ## What's proved
 These hold for the calls that you make on a `Torch`, whatever the times are and whatever an action returns. They use two terms:
 - A plan *works* if its remaining seams can be welded in their planned times, with every ordered break taken and each other break in its window.
@@ -154,7 +183,7 @@ Seams
 - No seam starts while an action has failed, while an order for the boundary just before it stands, or if its planned time would take a counter past its interval.
 - `start_seam` succeeds exactly when the torch is between seams, a seam is left, the plan works, and no service needs a break. Otherwise it changes nothing, and gives a reason that's true.
 - Once every action at a boundary has succeeded, the next seam of a plan that still works does start.
-- A plan that works is welded to its end, with just the breaks that `planned_breaks` listed, if each seam takes its planned time and each action succeeds. That assumes you restart no seam, and change no order or service on the way.
+- A plan that works is welded to its end, with just the breaks that `planned_breaks` listed, if each seam takes its planned time and each action succeeds. That assumes you spoil no try, and change no order or service on the way.
 
 Restarts
 - A restart adds the spoiled try's exact time to every counter, even if the restart fails. However often a seam is restarted, each try is counted just once.
@@ -162,6 +191,10 @@ Restarts
 - It succeeds exactly when, with the new counters, the plan works and no service needs a break. Otherwise the torch is left between seams, and `:break_due` or `:refused` gives a reason that's true.
 - No new try starts if its planned time would take a counter past its interval.
 - Restarting a seam that has just started, after no arc time, always succeeds.
+
+Handing in
+- It adds the spoiled try's exact time to every counter, just once. It's never turned down, and runs no action.
+- It leaves the torch between seams, with the plan, its numbering, the seams that are left and the standing orders as they were. Any orders that could be given before the try can be given then.
 
 Plans
 - Between seams, `load` accepts a plan exactly when its orders are valid, it works with those and the ones that carry over, and it's under about 36,000 years long. Otherwise it changes nothing.
@@ -180,7 +213,7 @@ Advice
 - Between seams, advice fails exactly when a new plan is too long to load, or a seam that's left is longer than an interval. No orders would get past such a seam. The refusal names the first one, and the first service that it outlasts.
 - Ordering, withdrawing and advice are turned down during a seam.
 
-No index, sum or conversion in the package can panic. `register`, `load`, `planned_breaks`, `start_seam`, `finish_seam`, `restart_seam`, `counter`, `order`, `withdraw`, `standing_orders`, `advice` and `advice_for` can't panic at all, apart from the checks at run time below.
+No index, sum or conversion in the package can panic. `register`, `load`, `planned_breaks`, `start_seam`, `finish_seam`, `hand_in`, `restart_seam`, `counter`, `order`, `withdraw`, `standing_orders`, `advice` and `advice_for` can't panic at all, apart from the checks at run time below.
 
 ### Where the proofs stop
 - They say nothing about what an action does, or about a call whose action panics or never returns. Those about which actions run assume that an action doesn't itself call `run_breaks` on another torch.
@@ -198,4 +231,4 @@ No index, sum or conversion in the package can panic. `register`, `load`, `plann
 The tests also compare the torch with a search of every placing, and its advice with a search of every set of orders. test/long_plan.stet welds a million seams, test/long_restarts.stet restarts each of a million twice, and test/long_advice.stet advises on, loads and welds a million that need thousands of orders.
 
 ## What's checked at run time
-An interval and a planned time have to be above zero, and a tolerance and an actual or spoiled time can't be negative. A call that breaks this panics, so check a number from outside with `PositiveArcTime.of` or `ArcTime.of`. `finish_seam` and `restart_seam` panic if the torch isn't welding, or if they're given another torch's bead, which `owns` tells you beforehand. They can't tell apart the torches of two `with_torch` calls, so don't pass a bead from one such call to another.
+An interval and a planned time have to be above zero, and a tolerance and an actual or spoiled time can't be negative. A call that breaks this panics, so check a number from outside with `PositiveArcTime.of` or `ArcTime.of`. `finish_seam`, `hand_in` and `restart_seam` panic if the torch isn't welding, or if they're given another torch's bead, which `owns` tells you beforehand. They can't tell apart the torches of two `with_torch` calls, so don't pass a bead from one such call to another.

@@ -85,7 +85,7 @@ pub fn stop_after_false_start(edit torch: Torch, spoiled: ArcTime, orders: [Orde
     and has_gained(old torch, torch, spoiled.micros())
 
   bead = torch.start_seam()
-  torch.finish_seam(take bead, spoiled)
+  torch.hand_in(take bead, spoiled)
   torch.order(orders)
 }
 

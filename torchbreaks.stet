@@ -376,6 +376,19 @@ pub fn Torch.finish_seam(edit self, take bead: Bead, actual: ArcTime) {
   @ledger.finish_seam(take bead, actual)
 }
 
+// Adds a spoiled try's arc time to every counter, and leaves the torch at the boundary before the
+// same seam, even if that leaves a break due or the plan refused.
+pub fn Torch.hand_in(edit self, take bead: Bead, spoiled: ArcTime) {
+  require @is_welding() and @owns(bead)
+  claim never panics
+  claim never uses Actions.run
+  claim @ledger.has_only_arc_added(old @ledger, spoiled)
+  claim @ledger.timeline == old @ledger.timeline and @ledger.boundary == old @ledger.boundary
+  claim @seams_left() == (old self).seams_left() and not @is_welding()
+
+  @ledger.scrap_try(take bead, spoiled)
+}
+
 // Adds a spoiled try's arc time to every counter, and starts the same seam again. It fails if that
 // time leaves a break due or the plan refused. The time is counted even then, and the torch is left
 // at the boundary before the seam, so `start_seam` begins the new try once the way is clear.

@@ -46,3 +46,9 @@ expect_error not-finished "$restart; Console.print(again.seam.name)"
 expect_error not-finished '_ = torch.restart_seam(take bead, 1s)'
 expect_error use-after-move "$restart; $finish_again; $finish"
 expect_error use-after-move "$restart; Console.print(bead.seam.name); $finish_again"
+
+hand_in='torch.hand_in(take bead, 1s)'
+check "$hand_in"
+expect_error use-after-move "$hand_in; $hand_in"
+expect_error use-after-move "$hand_in; $finish"
+expect_error use-after-move "$hand_in; Console.print(bead.seam.name)"

@@ -33,6 +33,14 @@ pub fn weld(edit torch: Torch, actual: Duration? = none) {
   torch.finish_seam(take bead, time)
 }
 
+// Starts the next seam and restarts it. If that's allowed, the new try takes its planned time.
+pub fn weld_at_second_try(edit torch: Torch, spoiled: Duration) {
+  first = torch.start_seam()
+  second = torch.restart_seam(take first, spoiled)
+  actual = second.seam.planned
+  torch.finish_seam(take second, actual)
+}
+
 pub fn run_breaks(edit torch: Torch) -> List<Text> { torch.run_breaks().map(report => "{report}") }
 
 // Welds the rest of the plan, and returns the reports.

@@ -1,7 +1,8 @@
 // Restarting a seam after a false start, through the public calls.
-import torchbreaks { Counter, Refusal, Seam, Torch, with_torch }
+import torchbreaks { Counter, Refusal, Seam, with_torch }
 import ./helpers {
-  Station, WorkingStation, add, clean, clean_at, forecast, run_breaks, seams, tip, weld, weld_rest,
+  Station, WorkingStation, add, clean, clean_at, forecast, run_breaks, seams, tip, weld,
+  weld_at_second_try, weld_rest,
 }
 
 with Station = WorkingStation {}
@@ -109,14 +110,6 @@ test "during the new try, calls are turned down as during any seam" {
     expect weld(edit torch) fails :mid_seam
     torch.finish_seam(take bead, 30s)
   })
-}
-
-// Starts the next seam and restarts it. If that's allowed, the new try takes its planned time.
-fn weld_at_second_try(edit torch: Torch, spoiled: Duration) {
-  first = torch.start_seam()
-  second = torch.restart_seam(take first, spoiled)
-  actual = second.seam.planned
-  torch.finish_seam(take second, actual)
 }
 
 test "a new try may end just as a service falls due, and no later" {
