@@ -339,6 +339,21 @@ fn weld(edit torch: Torch, edit model: Model, actual: Seconds?, spoiled: [FalseS
   model.welded += 1
 }
 
+// Starts the next seam and hands it in. Only the counters change, whatever they then read.
+fn hand_in(edit torch: Torch, edit model: Model, spoiled: Seconds) {
+  if model.obstacle() is some(obstacle) {
+    expect problem_of(() => weld_for(edit torch, 0)) == obstacle
+    return
+  }
+
+  calls_before = Station.run.calls.size
+  bead = torch.start_seam()
+  check_try(edit torch, model, bead)
+  torch.hand_in(take bead, spoiled * 1s)
+  for edit service in model.services { service.arc += spoiled }
+  expect Station.run.calls.size == calls_before
+}
+
 // Checks a try that has just started. It can't fail, since that would drop the bead.
 fn check_try(edit torch: Torch, model: Model, bead: Bead) {
   expect model.obstacle() is none and bead.seam == model.seams()[model.welded]
@@ -379,6 +394,7 @@ type Step =
   | weld(Seconds?)
   | service_and_weld(Seconds?)
   | service_and_restart(FalseStarts, Seconds?)
+  | service_and_hand_in(Seconds)
 
 fn take_step(edit torch: Torch, edit model: Model, step: Step) {
   match step {
@@ -393,6 +409,10 @@ fn take_step(edit torch: Torch, edit model: Model, step: Step) {
     :service_and_restart(spoiled, actual) => {
       run_breaks(edit torch, edit model, 0)
       weld(edit torch, edit model, actual, spoiled)
+    }
+    :service_and_hand_in(spoiled) => {
+      run_breaks(edit torch, edit model, 0)
+      hand_in(edit torch, edit model, spoiled)
     }
   }
 }
@@ -429,6 +449,7 @@ type OrderingStep =
   | plain(Step)
   | service_and_weld
   | service_and_restart(FalseStarts)
+  | service_and_hand_in(FalseStart)
   | order(Wishes)
   | load(Plan, Wishes)
   | withdraw(Wish)
@@ -453,6 +474,8 @@ test "a torch that's given orders agrees with the model" (
         :service_and_weld => take_step(edit torch, edit model, :service_and_weld(none))
         :service_and_restart(spoiled) =>
           take_step(edit torch, edit model, :service_and_restart(spoiled, none))
+        :service_and_hand_in(spoiled) =>
+          take_step(edit torch, edit model, :service_and_hand_in(spoiled))
         :order(wishes) => give_orders(edit torch, edit model, wishes.map(wish => wish.order(here)))
         :load(next_plan, wishes) =>
           load(edit torch, edit model, next_plan, wishes.map(wish => wish.order(0)))

@@ -110,3 +110,30 @@ test "a torch's seam can be restarted with its own bead, and no other" {
   expect Witness.accepted.calls.map(call => call.args.arc)
     == if is_swapped { [] } else { [3s, 10s] }
 }
+
+test "a torch's seam can be handed in with its own bead, and no other" {
+  is_swapped = each(false, true)
+  has_panicked = panics(() => {
+    var lead = torch_after(0), trail = torch_after(0)
+    var lead_bead = lead.start_seam(), trail_bead = trail.start_seam()
+    if is_swapped { swap(edit lead_bead, edit trail_bead) }
+    lead.hand_in(take lead_bead, 3s)
+    Witness.accepted(lead.counter("clean")?.arc else panic("it was registered"))
+    trail.hand_in(take trail_bead, 4s)
+  })
+
+  expect has_panicked == is_swapped
+  expect Witness.accepted.calls.map(call => call.args.arc) == if is_swapped { [] } else { [3s] }
+}
+
+test "a negative time is stopped when handing in, as when finishing" {
+  time = each(-1us, 0s)
+  is_handed_in = each(false, true)
+  has_panicked = panics(() => {
+    var torch = torch_after(0)
+    bead = torch.start_seam()
+    if is_handed_in { torch.hand_in(take bead, time) } else { torch.finish_seam(take bead, time) }
+  })
+
+  expect has_panicked == (time < 0s)
+}
