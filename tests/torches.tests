@@ -2,7 +2,7 @@
 import runs
 import sim
 import tasks
-import torchbreaks { Bead, Seam, Service, Torch }
+import torchbreaks { Bead, Seam, Service, Torch, with_torch }
 
 const clean = Service { name: "clean", interval: 100s, tolerance: 30s }
 
@@ -136,4 +136,27 @@ test "a negative time is stopped when handing in, as when finishing" {
   })
 
   expect has_panicked == (time < 0s)
+}
+
+test "a torch doesn't accept the bead of another that was made inside its work" {
+  has_panicked = panics(() => with_torch((edit outer) => {
+    outer.register(clean, () => :done)
+    outer.load(List.filled(2, Seam { name: "a", planned: 90s }))
+    var bead = outer.start_seam()
+    with_torch((edit inner) => {
+      inner.load([Seam { name: "tack", planned: 10s }])
+      var tack = inner.start_seam()
+      swap(edit bead, edit tack)
+      inner.finish_seam(take tack, 90s)
+    }) catch _ {
+      panic("the tack should start")
+    }
+
+    // This would leave the counter at 10s after 90s of arc, and the next seam with no cleaning.
+    outer.finish_seam(take bead, 10s)
+    Witness.accepted(outer.counter("clean")?.arc else panic("it was registered"))
+  }))
+
+  expect Witness.accepted.calls.map(call => call.args.arc) == []
+  expect has_panicked
 }
