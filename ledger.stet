@@ -47,7 +47,7 @@ Problem is Shown {
 pub type TorchId = only | one_of_several(Int)
 
 // A seam that's being welded. It can't be dropped, so its arc time can't go uncounted.
-pub unique type Bead { pub readonly seam: Seam, torch: TorchId } must finish
+pub unique type Bead { pub readonly seam: Seam, seam_index: Size, torch: TorchId } must finish
 
 // A break that has started. It can't be dropped, so it's always recorded as done or failed.
 pub unique type Break { pub readonly track_index: Size } must finish
@@ -473,7 +473,7 @@ pub fn Ledger.start_seam(edit self) -> Bead fails Problem {
   }
 
   @activity = :welding
-  Bead { seam, torch: @torch }
+  Bead { seam, seam_index: @boundary, torch: @torch }
 }
 
 pub fn Ledger.finish_seam(edit self, take bead: Bead, actual: ArcTime) {
@@ -574,6 +574,15 @@ pub spec fn Ledger.counters(self) -> [Counter] { @tracks.map(track => track.coun
 
 pub spec fn Ledger.has_service(self, name: Str) -> Bool {
   any track in @tracks { track.schedule.service.name == name }
+}
+
+// Whether the torch is welding a seam that has the name, planned time and index of the bead's.
+pub spec fn Ledger.is_welding_seam_of(self, bead: Bead) -> Bool {
+  seam = @timeline.seams.get(@boundary) else return false
+  @activity is :welding
+    and bead.seam.name == seam.name
+    and bead.seam.planned == seam.planned
+    and bead.seam_index == @boundary
 }
 
 // Whether an order stands for this boundary, for a torch that's at `here`.

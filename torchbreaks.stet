@@ -425,7 +425,11 @@ pub fn Torch.restart_seam(edit self, take bead: Bead, spoiled: ArcTime) -> Bead 
 pub fn Torch.is_welding(self) -> Bool { @ledger.activity is :welding }
 
 // Whether this is the torch that started the bead's seam.
-pub fn Torch.owns(self, bead: Bead) -> Bool { @ledger.owns(bead) }
+pub fn Torch.owns(self, bead: Bead) -> Bool {
+  claim if result { @ledger.is_welding_seam_of(bead) }
+
+  @ledger.owns(bead)
+}
 
 // The seams that haven't been finished, starting with any that's being welded.
 pub fn Torch.seams_left(self) -> [Seam] { @ledger.timeline.seams[@ledger.boundary..] }

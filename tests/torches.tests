@@ -2,7 +2,7 @@
 import runs
 import sim
 import tasks
-import torchbreaks { Bead, Seam, Service, Torch, with_torch }
+import torchbreaks { Bead, Problem, Seam, Service, Torch, with_torch }
 
 const clean = Service { name: "clean", interval: 100s, tolerance: 30s }
 
@@ -159,4 +159,89 @@ test "a torch doesn't accept the bead of another that was made inside its work" 
 
   expect Witness.accepted.calls.map(call => call.args.arc) == []
   expect has_panicked
+}
+
+// A seam that a torch from `with_torch` may be welding. The others in its plan are just like it.
+data Spot { seam: Seam, index: Size }
+
+const spots: List<Spot> = [
+  Spot { seam: Seam { name: "tack", planned: 10s }, index: 0 },
+  Spot { seam: Seam { name: "tack", planned: 10s }, index: 1 },
+  Spot { seam: Seam { name: "tack", planned: 10s + 1us }, index: 0 },
+  Spot { seam: Seam { name: "Tack", planned: 10s }, index: 0 },
+  Spot { seam: Seam { name: "a", planned: 90s }, index: 0 },
+]
+
+fn go_to(edit torch: Torch, spot: Spot) {
+  torch.load(List.filled(3, spot.seam))
+  for _ in 0..spot.index {
+    bead = torch.start_seam()
+    torch.finish_seam(take bead, 0s)
+  }
+}
+
+// Calls `work` with a second torch that's at this spot. It can't fail, since the caller has a bead.
+fn with_second_torch(spot: Spot, work: fn(edit Torch) fails Problem) {
+  with_torch((edit torch) => {
+    go_to(edit torch, spot)
+    work(edit torch)
+  }) catch problem {
+    panic("{problem}")
+  }
+}
+
+test "a torch from with_torch owns a bead just while it's welding the same seam at the same index" {
+  here = spots[each(0..spots.size)]
+  there = spots[each(0..spots.size)]
+  with_torch((edit outer) => {
+    go_to(edit outer, here)
+    var bead = outer.start_seam()
+    with_second_torch(there, (edit inner) => {
+      expect not inner.owns(bead)
+      other = inner.start_seam()
+      expect inner.owns(other) and inner.owns(bead) == (here == there)
+      inner.hand_in(take other, 0s)
+      expect not inner.owns(bead)
+    })
+
+    expect outer.owns(bead)
+    outer.finish_seam(take bead, 0s)
+  })
+}
+
+type Ending = finish | restart | hand_in
+
+// Gives the bead to the torch, and tells the witness as soon as it's accepted.
+fn end_try(edit torch: Torch, take bead: Bead, ending: Ending) {
+  match ending {
+    :finish => torch.finish_seam(take bead, 1s)
+    :hand_in => torch.hand_in(take bead, 1s)
+    :restart => {
+      again = torch.restart_seam(take bead, 1s)
+      Witness.accepted(1s)
+      return torch.finish_seam(take again, 1s)
+    }
+  }
+
+  Witness.accepted(1s)
+}
+
+test "no call on a torch from with_torch accepts a bead for another seam" {
+  here = spots[each(0..spots.size)]
+  there = spots[each(0..spots.size)]
+  ending = each(Ending.all)
+  has_panicked = panics(() => with_torch((edit outer) => {
+    go_to(edit outer, here)
+    var bead = outer.start_seam()
+    with_second_torch(there, (edit inner) => {
+      var other = inner.start_seam()
+      swap(edit bead, edit other)
+      end_try(edit inner, take other, ending)
+    })
+
+    end_try(edit outer, take bead, ending)
+  }))
+
+  expect has_panicked == (here != there)
+  expect Witness.accepted.calls.size == if here == there { 2 } else { 0 }
 }
