@@ -10,7 +10,7 @@ None.
 4. A plan is refused only if no placing of its breaks works, counting on every standing order, and the refusal names the seam that none gets past.
 5. Each try's actual arc time is counted exactly once, on every counter, and a counter resets only when its own action reports success.
 6. A failed action stays due, and blocks the next seam until it succeeds.
-7. A seam is only ended or restarted on the torch that started it. The torches of two `with_torch` calls can't be told apart, since a program with one torch needs no access to randomness.
+7. No torch accepts a bead, to finish, restart or hand in, unless it's welding a seam of the same name, planned time and index. A torch from `Torch.new` accepts only its own. A program with one torch needs no access to randomness, so two `with_torch` torches whose seams match in all three can't tell their beads apart.
 8. No seam starts while an order for the boundary just before it stands.
 9. Giving the advised orders makes the plan work, and no fewer would.
 10. After a spoiled try, whether it's restarted or handed in, its seam is still the next to be welded.

@@ -182,6 +182,7 @@ Counters
 Seams
 - No seam starts while an action has failed, while an order for the boundary just before it stands, or if its planned time would take a counter past its interval.
 - `start_seam` succeeds exactly when the torch is between seams, a seam is left, the plan works, and no service needs a break. Otherwise it changes nothing, and gives a reason that's true.
+- A torch owns a bead only while it's welding a seam of the same name, planned time and index. It does own the bead that it gave, until that's finished, restarted or handed in. That those three calls are given a bead that it owns is checked on every call.
 - Once every action at a boundary has succeeded, the next seam of a plan that still works does start.
 - A plan that works is welded to its end, with just the breaks that `planned_breaks` listed, if each seam takes its planned time and each action succeeds. That assumes you spoil no try, and change no order or service on the way.
 
@@ -231,4 +232,8 @@ No index, sum or conversion in the package can panic. `register`, `load`, `plann
 The tests also compare the torch with a search of every placing, and its advice with a search of every set of orders. test/long_plan.stet welds a million seams, test/long_restarts.stet restarts each of a million twice, and test/long_advice.stet advises on, loads and welds a million that need thousands of orders.
 
 ## What's checked at run time
-An interval and a planned time have to be above zero, and a tolerance and an actual or spoiled time can't be negative. A call that breaks this panics, so check a number from outside with `PositiveArcTime.of` or `ArcTime.of`. `finish_seam`, `hand_in` and `restart_seam` panic if the torch isn't welding, or if they're given another torch's bead, which `owns` tells you beforehand. They can't tell apart the torches of two `with_torch` calls, so don't pass a bead from one such call to another.
+An interval and a planned time have to be above zero, and a tolerance and an actual or spoiled time can't be negative. A call that breaks this panics, so check a number from outside with `PositiveArcTime.of` or `ArcTime.of`.
+
+`finish_seam`, `hand_in` and `restart_seam` panic unless the torch owns the bead, which `owns` tells you beforehand. A torch owns a bead only while it's welding a seam of the same name, planned time and index. A torch from `Torch.new` also has to be the one that started it.
+
+That leaves one limit. If the torches of two `with_torch` calls are welding seams that match in name, planned time and index, each accepts the other's bead, and counts whatever time it's given. Their actual times may differ, so make torches with `Torch.new` if their beads could get mixed up.

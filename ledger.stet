@@ -431,7 +431,13 @@ pub fn Ledger.planned_breaks(self) -> List<PlannedBreak> fails Problem {
   breaks
 }
 
-pub fn Ledger.owns(self, bead: Bead) -> Bool { bead.torch == @torch }
+// The id isn't enough, since torches in different scopes may both be `only`.
+pub fn Ledger.owns(self, bead: Bead) -> Bool {
+  @activity is :welding
+    and bead.torch == @torch
+    and bead.seam_index == @boundary
+    and bead.seam == @timeline.seams[@boundary]
+}
 
 pub fn Ledger.start_seam(edit self) -> Bead fails Problem {
   proved require @activity is not :servicing
@@ -477,7 +483,7 @@ pub fn Ledger.start_seam(edit self) -> Bead fails Problem {
 }
 
 pub fn Ledger.finish_seam(edit self, take bead: Bead, actual: ArcTime) {
-  require @activity is :welding and @owns(bead)
+  require @owns(bead)
   claim never panics
   claim @activity is :idle and @timeline == old @timeline and @boundary == old @boundary + 1
   claim @services() == (old self).services()
@@ -504,7 +510,7 @@ pub fn Ledger.finish_seam(edit self, take bead: Bead, actual: ArcTime) {
 // Counts a spoiled try, and goes back to the boundary before its seam. That boundary's orders were
 // dealt with before the try, so `is_ordered` isn't read from the schedule again.
 pub fn Ledger.scrap_try(edit self, take bead: Bead, spoiled: ArcTime) {
-  require @activity is :welding and @owns(bead)
+  require @owns(bead)
   claim never panics
   claim @activity is :idle and @timeline == old @timeline and @boundary == old @boundary
   claim @has_only_arc_added(old self, spoiled)

@@ -44,6 +44,9 @@ pub unique type Torch { ledger: Ledger, actions: Actions<Outcome> }
 
   // A bead stays its torch's own, whatever is called during the seam.
   claim every pub method { @ledger.torch == old @ledger.torch }
+  claim every pub method except [finish_seam, hand_in, restart_seam] {
+    if (old self).is_welding() { @ledger == old @ledger }
+  }
 
   // The package never gives an order itself, or drops one.
   claim every pub method except [load, order, withdraw, run_breaks] {
@@ -358,7 +361,7 @@ pub fn Torch.start_seam(edit self) -> Bead fails Problem {
 // Ends the seam that this torch started, and adds its arc time to every counter. Another torch's
 // bead is a panic, since it would end this seam while its arc is still on.
 pub fn Torch.finish_seam(edit self, take bead: Bead, actual: ArcTime) {
-  require @is_welding() and @owns(bead)
+  require @owns(bead)
   claim never panics
   claim not @is_welding()
     and @ledger.timeline == old @ledger.timeline
@@ -379,7 +382,7 @@ pub fn Torch.finish_seam(edit self, take bead: Bead, actual: ArcTime) {
 // Adds a spoiled try's arc time to every counter, and leaves the torch at the boundary before the
 // same seam, even if that leaves a break due or the plan refused.
 pub fn Torch.hand_in(edit self, take bead: Bead, spoiled: ArcTime) {
-  require @is_welding() and @owns(bead)
+  require @owns(bead)
   claim never panics
   claim never uses Actions.run
   claim @ledger.has_only_arc_added(old @ledger, spoiled)
@@ -393,7 +396,7 @@ pub fn Torch.hand_in(edit self, take bead: Bead, spoiled: ArcTime) {
 // time leaves a break due or the plan refused. The time is counted even then, and the torch is left
 // at the boundary before the seam, so `start_seam` begins the new try once the way is clear.
 pub fn Torch.restart_seam(edit self, take bead: Bead, spoiled: ArcTime) -> Bead fails Problem {
-  require @is_welding() and @owns(bead)
+  require @owns(bead)
   claim never panics
   claim never uses Actions.run
 
@@ -424,7 +427,8 @@ pub fn Torch.restart_seam(edit self, take bead: Bead, spoiled: ArcTime) -> Bead 
 
 pub fn Torch.is_welding(self) -> Bool { @ledger.activity is :welding }
 
-// Whether this is the torch that started the bead's seam.
+// Whether the torch is welding the bead's seam. Two torches from `with_torch` can only tell their
+// beads apart by the seam's name, planned time and index.
 pub fn Torch.owns(self, bead: Bead) -> Bool {
   claim if result { @ledger.is_welding_seam_of(bead) }
 
