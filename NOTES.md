@@ -14,6 +14,7 @@ None.
 8. No seam starts while an order for the boundary just before it stands.
 9. Giving the advised orders makes the plan work, and no fewer would.
 10. After a spoiled try, whether it's restarted or handed in, its seam is still the next to be welded.
+11. Withdrawing a list removes just those orders, or changes nothing.
 
 ## Other rules
 - A failed action is due at once, whatever its counter reads, even under a new plan or when it's registered again with its saved counter. The boundary's other breaks still run.
@@ -26,7 +27,7 @@ None.
 - A tolerance may be as long as its interval, or longer. Any boundary up to the due time will then do.
 - Services need different names. Seams don't, so a refusal also gives the seam's index.
 - A service can be registered between seams of a loaded plan. If the plan doesn't suit it, the next `start_seam` is refused.
-- `register`, `load`, `run_breaks`, `start_seam`, `order`, `withdraw`, `advice` and `advice_for` fail with `:mid_seam` while a seam is being welded.
+- `register`, `load`, `run_breaks`, `start_seam`, `order`, `withdraw`, `withdraw_all`, `advice` and `advice_for` fail with `:mid_seam` while a seam is being welded.
 - If several things stop a seam, `start_seam` gives the first of these: a seam is being welded, none is left, an action has failed, the plan is refused, a break is due.
 - During a seam, `planned_breaks` answers as it stood at the start of the present try.
 
@@ -35,6 +36,7 @@ Orders
 - An unknown service or a boundary out of range turns down the whole call, and the problem names the first such order. If both are wrong with it, the problem is the unknown service. `load` looks at its orders before it looks at the plan.
 - An order for the loaded plan is accepted even if it leaves that plan refused, and so is a withdrawal. A plan that's loaded with orders is accepted or refused with them counted in.
 - An order stands until its action succeeds or it's withdrawn. Withdrawing one that doesn't stand is turned down, and withdrawing never clears a failure.
+- In a list to withdraw, repeats count as one. If any order doesn't stand, the whole call is turned down, and the problem names the first such order. An empty list changes nothing, but is still turned down during a seam.
 - A new plan drops the orders for later boundaries. Those for the current one carry over to its boundary 0.
 - An ordered break runs once with its boundary's other breaks, whatever its counter reads, and even if the rest of the plan is refused. Its report and its planned break say that it was ordered, even if it was due there anyway.
 - A service that reaches an order without passing its interval needs no break before it.

@@ -47,6 +47,7 @@ demo/main.stet is a longer program, with a seam that runs over, an action that f
 | `restart_seam(bead, spoiled)` | Adds a spoiled try's arc time to every counter, and returns a new bead for the same seam. It fails if that leaves a break due or the plan refused, and the time is counted even then. |
 | `order(orders)` | Orders extra breaks, at any boundary from the current one to the one after the last seam. Each stands until its action succeeds. It's accepted even if it leaves the plan refused. |
 | `withdraw(order)` | Takes back an order that stands. It doesn't clear a failure. |
+| `withdraw_all(orders)` | Does the same for a list, about as fast as giving it. Repeats count as one. If any order doesn't stand, nothing changes, and the problem names the first such order. |
 | `advice()`, `advice_for(seams)` | List the fewest further orders that make the rest of the loaded plan work, or a new one. They change nothing. |
 | `counter(name)`, `standing_orders()`, `seams_left()`, `is_welding()`, `owns(bead)` | Say how things stand. |
 
@@ -97,7 +98,7 @@ No orders help if a seam is longer than an interval. Advice then fails with a re
 
 To clean a spattered nozzle now, give `Order { service: "clean", boundary }`, where `boundary` is how many of the plan's seams have been finished, and call `run_breaks`.
 
-An order for the current boundary costs next to nothing. Advice takes a pass over the plan, and so does each call that orders or withdraws at a later boundary. That's a tenth or two of a second for each service on a million seams, so give many orders in one call.
+An order for the current boundary costs next to nothing. Advice takes a pass over the plan, and so does each call that orders or withdraws at a later boundary. That's a tenth or two of a second for each service on a million seams, so give many orders in one call, and take many back with `withdraw_all`.
 
 ## Restarting a seam
 If the arc goes out, give `restart_seam` the bead and the arc time of the spoiled try. You get a new bead for the same seam, with its whole planned time. The plan, its numbering and the standing orders stay as they are. When you finish the seam, give the time of the last try alone.
@@ -205,6 +206,7 @@ Plans
 Orders
 - Between seams, `order` succeeds exactly when each order is for a known service and a boundary in range, and just those orders are added. Otherwise it changes nothing, and names the first bad one.
 - Between seams, `withdraw` succeeds exactly when the order stands, and removes just that one.
+- Between seams, `withdraw_all` succeeds exactly when each order in its list stands, and removes just those. Otherwise it changes nothing, and names the first that doesn't stand.
 - After `load`, just the orders that it was given stand, and those that carried over to boundary 0. `run_breaks` removes just those whose actions succeed. No other call adds or removes one.
 - `standing_orders` lists each one once, by boundary and then in the order of registration. Reports and planned breaks are marked as ordered exactly when an order stood for them.
 
@@ -214,7 +216,7 @@ Advice
 - Between seams, advice fails exactly when a new plan is too long to load, or a seam that's left is longer than an interval. No orders would get past such a seam. The refusal names the first one, and the first service that it outlasts.
 - Ordering, withdrawing and advice are turned down during a seam.
 
-No index, sum or conversion in the package can panic. `register`, `load`, `planned_breaks`, `start_seam`, `finish_seam`, `hand_in`, `restart_seam`, `counter`, `order`, `withdraw`, `standing_orders`, `advice` and `advice_for` can't panic at all, apart from the checks at run time below.
+No index, sum or conversion in the package can panic. `register`, `load`, `planned_breaks`, `start_seam`, `finish_seam`, `hand_in`, `restart_seam`, `counter`, `order`, `withdraw`, `withdraw_all`, `standing_orders`, `advice` and `advice_for` can't panic at all, apart from the checks at run time below.
 
 ### Where the proofs stop
 - They say nothing about what an action does, or about a call whose action panics or never returns. Those about which actions run assume that an action doesn't itself call `run_breaks` on another torch.
@@ -229,7 +231,7 @@ No index, sum or conversion in the package can panic. `register`, `load`, `plann
 - A torch from `Torch.new` tells its own bead from any other.
 - A program that drops, invents or reuses a bead doesn't compile (test/misuse.sh).
 
-The tests also compare the torch with a search of every placing, and its advice with a search of every set of orders. test/long_plan.stet welds a million seams, test/long_restarts.stet restarts each of a million twice, and test/long_advice.stet advises on, loads and welds a million that need thousands of orders.
+The tests also compare the torch with a search of every placing, and its advice with a search of every set of orders. test/long_plan.stet welds a million seams, test/long_restarts.stet restarts each of a million twice, and test/long_advice.stet advises on, loads and welds a million that need thousands of orders. test/long_withdrawals.stet times withdrawing up to a million orders against giving them.
 
 ## What's checked at run time
 An interval and a planned time have to be above zero, and a tolerance and an actual or spoiled time can't be negative. A call that breaks this panics, so check a number from outside with `PositiveArcTime.of` or `ArcTime.of`.

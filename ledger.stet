@@ -139,11 +139,20 @@ fn Track.order(edit self, here: Size, orders: [Order]) {
   }
 }
 
-fn Track.withdraw(edit self, here: Size, boundary: Int) {
-  if boundary == here {
-    @is_ordered = false
-  } else {
-    @schedule.set_orders(@schedule.orders.without(boundary))
+// Removes those of the orders that name this service.
+fn Track.withdraw(edit self, here: Size, orders: [Order]) {
+  claim @counter == old @counter
+    and @schedule.service == old @schedule.service
+    and @schedule.timeline == old @schedule.timeline
+  claim every boundary: Int {
+    @stands(here, boundary)
+      == ((old self).stands(here, boundary) and not names(orders, @schedule.service.name, boundary))
+  }
+
+  name = @schedule.service.name
+  if orders.any(order => order.service == name and order.boundary == here) { @is_ordered = false }
+  if orders.any(order => order.service == name and order.boundary > here) {
+    @schedule.set_orders(@schedule.orders.minus(name, orders))
   }
 }
 
@@ -289,26 +298,28 @@ pub fn Ledger.order(edit self, orders: [Order]) fails Problem {
   for edit track in @tracks { track.order(@boundary, orders) }
 }
 
-pub fn Ledger.withdraw(edit self, order: Order) fails Problem {
+pub fn Ledger.withdraw(edit self, orders: [Order]) fails Problem {
   proved require @activity is not :servicing
   claim @has_only_orders_changed(old self)
-  claim succeeds == (@activity is :idle and (old self).stands(order))
-  claim if fails problem {
-    self == old self
-      and problem == if @activity is :welding { :mid_seam } else { :no_such_order(order) }
-  }
-
+  claim succeeds == (old self).can_withdraw(orders)
+  claim if fails problem { self == old self and @explains_withdrawal(problem, orders) }
   claim if succeeds {
-    every other: Order {
-      @stands(other) == ((old self).stands(other) and other != order)
+    every order: Order {
+      @stands(order) == ((old self).stands(order) and not orders.has(order))
     }
   }
 
   if @activity is :welding { fail :mid_seam }
-  index = @tracks.find_where(track => track.schedule.service.name == order.service)
-    else fail :no_such_order(order)
-  if not @tracks[index].has_order(@boundary, order.boundary) { fail :no_such_order(order) }
-  @tracks[index].withdraw(@boundary, order.boundary)
+  if orders.first_where(each => not @has_order(each)) is some(order) { fail :no_such_order(order) }
+  for edit track in @tracks { track.withdraw(@boundary, orders) }
+}
+
+fn Ledger.has_order(self, order: Order) -> Bool {
+  claim result == @stands(order)
+
+  @tracks.any(track => {
+    track.schedule.service.name == order.service and track.has_order(@boundary, order.boundary)
+  })
 }
 
 // Turns the orders down unless each is for a known service, at a boundary from `first` to `last`.
@@ -648,6 +659,18 @@ pub spec fn Ledger.explains_orders(
     } else {
       :unknown_service(order)
     }
+}
+
+// Whether the torch is between seams, and each of these orders stands.
+pub spec fn Ledger.can_withdraw(self, orders: [Order]) -> Bool {
+  @activity is :idle and every order in orders { @stands(order) }
+}
+
+// Whether the problem is the right reason not to withdraw these orders.
+pub spec fn Ledger.explains_withdrawal(self, problem: Problem, orders: [Order]) -> Bool {
+  if @activity is :welding { return problem is :mid_seam }
+  order = orders.first_where(each => not @stands(each)) else return false
+  problem == :no_such_order(order)
 }
 
 // Whether the list is by boundary and then in the order of registration, with no repeats.

@@ -27,12 +27,15 @@ pub fn Orders.plus(self, service: Str, orders: [Order]) -> Orders {
   Orders { boundaries }
 }
 
-pub fn Orders.without(self, boundary: Int) -> Orders {
-  claim every other: Int {
-    result.boundaries.has(other) == (@boundaries.has(other) and other != boundary)
+// Removes those of the orders that name this service.
+pub fn Orders.minus(self, service: Str, orders: [Order]) -> Orders {
+  claim every boundary: Int {
+    result.boundaries.has(boundary)
+      == (@boundaries.has(boundary) and not names(orders, service, boundary))
   }
 
-  Orders { boundaries: @boundaries.filter(other => other != boundary) }
+  named = Orders.empty().plus(service, orders)
+  Orders { boundaries: @boundaries.filter(boundary => not named.has(boundary)) }
 }
 
 pub fn Orders.has(self, boundary: Int) -> Bool {

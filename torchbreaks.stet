@@ -49,7 +49,7 @@ pub unique type Torch { ledger: Ledger, actions: Actions<Outcome> }
   }
 
   // The package never gives an order itself, or drops one.
-  claim every pub method except [load, order, withdraw, run_breaks] {
+  claim every pub method except [load, order, withdraw, withdraw_all, run_breaks] {
     @ledger.has_orders_of(old @ledger)
   }
 
@@ -169,7 +169,27 @@ pub fn Torch.withdraw(edit self, order: Order) fails Problem {
 
   claim @ledger.has_only_orders_changed(old @ledger)
 
-  @ledger.withdraw(order)
+  @ledger.withdraw([order])
+}
+
+// The same for a list of orders, in about the time that it takes to give them. Repeats count as
+// one. If any order doesn't stand, nothing changes, and the problem names the first such order.
+pub fn Torch.withdraw_all(edit self, orders: [Order]) fails Problem {
+  claim never panics
+  claim succeeds == (old @ledger).can_withdraw(orders)
+  claim if fails problem {
+    @ledger == old @ledger and @ledger.explains_withdrawal(problem, orders)
+  }
+
+  claim if succeeds {
+    every order: Order {
+      @ledger.stands(order) == ((old @ledger).stands(order) and not orders.has(order))
+    }
+  }
+
+  claim @ledger.has_only_orders_changed(old @ledger)
+
+  @ledger.withdraw(orders)
 }
 
 // The orders that stand, by boundary and then in the order of registration.

@@ -19,7 +19,7 @@ fn give_and_withdraw(edit torch: Torch, orders: [Order], rounds: Int = 1) {
     began = Clock.monotonic()
     torch.order(orders)
     given = Clock.monotonic()
-    for order in orders { torch.withdraw(order) }
+    torch.withdraw_all(orders)
     giving += given - began
     withdrawing += Clock.monotonic() - given
   }

@@ -77,6 +77,26 @@ test "withdrawing an order puts the breaks back, and can only be done once" {
   })
 }
 
+test "a list of orders is withdrawn whole, or not at all" {
+  with_torch((edit torch) => {
+    add(edit torch, clean)
+    torch.load(seams([30, 30, 30, 30, 30]), [1, 2, 3].map(clean_at))
+    torch.withdraw_all([1, 3, 1].map(clean_at))
+    expect torch.standing_orders() == [clean_at(2)] and forecast(torch) == "clean 2 ordered"
+    expect torch.withdraw_all([2, 4, 0].map(clean_at)) fails :no_such_order(clean_at(4))
+    expect torch.withdraw_all([clean_at(2), tip_at(2)]) fails :no_such_order(tip_at(2))
+    torch.withdraw_all([])
+    expect torch.standing_orders() == [clean_at(2)]
+
+    bead = torch.start_seam()
+    expect torch.withdraw_all([]) fails :mid_seam
+    expect torch.withdraw_all([clean_at(2)]) fails :mid_seam
+    expect torch.withdraw_all([clean_at(4)]) fails :mid_seam
+    torch.finish_seam(take bead, 30s)
+    expect torch.standing_orders() == [clean_at(2)]
+  })
+}
+
 test "an order outlasts a failure, and withdrawing it doesn't clear the failure" {
   with_torch((edit torch) => {
     add(edit torch, clean)
