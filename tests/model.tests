@@ -289,6 +289,18 @@ fn withdraw(edit torch: Torch, edit model: Model, order: Order) {
   }
 }
 
+fn withdraw_all(edit torch: Torch, edit model: Model, orders: [Order]) {
+  standing = model.standing_orders()
+  if orders.first_where(order => not standing.has(order)) is some(order) {
+    expect torch.withdraw_all(orders) fails :no_such_order(order)
+    return
+  }
+
+  torch.withdraw_all(orders)
+  for edit service in model.services { service.orders.clear() }
+  model = model.with_orders(standing.filter(order => not orders.has(order)))
+}
+
 // Bit i of `failing` says whether service i's action fails.
 fn run_breaks(edit torch: Torch, edit model: Model, failing: u8) {
   due = model.due_services()
@@ -366,6 +378,7 @@ fn check_mid_seam(edit torch: Torch, model: Model) {
   expect torch.run_breaks() fails :mid_seam
   expect torch.order([]) fails :mid_seam
   expect torch.withdraw(Order { service: "0", boundary: model.plan.size }) fails :mid_seam
+  expect torch.withdraw_all(model.standing_orders()) fails :mid_seam
   expect torch.standing_orders() == model.standing_orders()
   expect weld_for(edit torch, 0) fails :mid_seam
   expect torch.register(model.services[0].real(-1), () => :done) fails :mid_seam
@@ -445,6 +458,18 @@ type Wishes = List<Wish> where it.size <= 3
 
 fn Wish.order(self, here: Int) -> Order { Order { service: "{@service}", boundary: here + @ahead } }
 
+// An order to withdraw. One that's wished for seldom stands, so it may be chosen from those that
+// do.
+type Pick = standing(u8) | wished(Wish)
+
+fn Pick.order(self, model: Model) -> Order? {
+  standing = model.standing_orders()
+  match self {
+    :standing(choice) => standing.get(choice % max(standing.size, 1))
+    :wished(wish) => wish.order(model.welded)
+  }
+}
+
 type OrderingStep =
   | plain(Step)
   | service_and_weld
@@ -454,6 +479,7 @@ type OrderingStep =
   | load(Plan, Wishes)
   | withdraw(Wish)
   | withdraw_standing(u8)
+  | withdraw_all(List<Pick>)
   | follow_advice
   | load_as_advised(Plan)
 
@@ -482,6 +508,8 @@ test "a torch that's given orders agrees with the model" (
         :follow_advice => follow_advice(edit torch, edit model)
         :load_as_advised(next_plan) => load_as_advised(edit torch, edit model, next_plan)
         :withdraw(wish) => withdraw(edit torch, edit model, wish.order(here))
+        :withdraw_all(picks) =>
+          withdraw_all(edit torch, edit model, picks.filter_map(pick => pick.order(model)))
         :withdraw_standing(choice) => {
           standing = model.standing_orders()
           if not standing.is_empty() {
@@ -513,5 +541,26 @@ test "a plan that's accepted and goes as planned has just the breaks that were l
     }
 
     expect reports.map(report => (report.service, report.boundary)) == listed
+  })
+}
+
+// Each list here stands, which is rare in the test above unless it's very short.
+test "any part of the standing orders can be withdrawn at once" (
+  plan: Plan,
+  wishes: List<Wish>,
+  choices: List<u8>,
+) {
+  with_torch((edit torch) => {
+    var model = Model {}
+    for interval in [7, 9, 12] { register(edit torch, edit model, interval, 3, 0) }
+    load_as_advised(edit torch, edit model, plan)
+    take_step(edit torch, edit model, :service_and_weld(none))
+    for wish in wishes {
+      give_orders(edit torch, edit model, [wish.order(model.welded)])
+    }
+
+    orders = choices.filter_map(choice => Pick.standing(choice).order(model))
+    withdraw_all(edit torch, edit model, orders)
+    check_state(torch, model)
   })
 }
