@@ -181,7 +181,8 @@ fn go_to(edit torch: Torch, spot: Spot) {
 }
 
 // Calls `work` with a second torch that's at this spot. It can't fail, since the caller has a bead.
-fn with_second_torch(spot: Spot, work: fn(edit Torch) fails Problem) {
+// `uses` shows that such a torch needs no randomness.
+fn with_second_torch(spot: Spot, work: fn(edit Torch) fails Problem) uses nothing {
   with_torch((edit torch) => {
     go_to(edit torch, spot)
     work(edit torch)
