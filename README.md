@@ -231,7 +231,7 @@ No index, sum or conversion in the package can panic. `register`, `load`, `plann
 - A torch from `Torch.new` tells its own bead from any other.
 - A program that drops, invents or reuses a bead doesn't compile (test/misuse.sh).
 
-The tests also compare the torch with a search of every placing, and its advice with a search of every set of orders. test/long_plan.stet welds a million seams, test/long_restarts.stet restarts each of a million twice, and test/long_advice.stet advises on, loads and welds a million that need thousands of orders. test/long_withdrawals.stet times withdrawing up to a million orders against giving them.
+The tests also compare the torch with a search of every placing, and its advice with a search of every set of orders. test/long_plan.stet welds a million seams, test/long_restarts.stet restarts or hands in each of a million twice, and test/long_advice.stet advises on, loads and welds a million that need thousands of orders. test/long_withdrawals.stet times withdrawing up to a million orders against giving them.
 
 ## What's checked at run time
 An interval and a planned time have to be above zero, and a tolerance and an actual or spoiled time can't be negative. A call that breaks this panics, so check a number from outside with `PositiveArcTime.of` or `ArcTime.of`.

@@ -1,5 +1,5 @@
-// Welds a million seams, each at its third try. A restart may not cost a pass over the plan, even
-// if it has to wait for a break, or this would take hours.
+// Welds a million seams, each at its third try, once by restarting and once by handing in. Neither
+// may cost a pass over the plan, even if it has to wait for a break, or this would take hours.
 import torchbreaks { Order, Seam, Service, Torch }
 
 const seam_count = 1_000_000
@@ -25,8 +25,7 @@ fn run_breaks(edit torch: Torch, edit tally: Tally) {
   }
 }
 
-fn main() {
-  began = Clock.monotonic()
+fn weld_plan(is_handed_in: Bool) -> Tally {
   torchbreaks.with_torch((edit torch) => {
     for service in services { torch.register(service, () => :done) }
     plan = List.filled_by(seam_count, i => Seam { name: "{i}", planned: (5 + i % 20) * 1s })
@@ -40,6 +39,15 @@ fn main() {
       var bead = torch.start_seam()
       for spoiled in [(i % 5) * 1s, 1ms] {
         tally.welded += spoiled
+        if is_handed_in {
+          torch.hand_in(take bead, spoiled)
+          serviced = tally.serviced
+          run_breaks(edit torch, edit tally)
+          if tally.serviced > serviced { tally.waits += 1 }
+          bead = torch.start_seam()
+          continue
+        }
+
         bead = torch.restart_seam(take bead, spoiled) catch :break_due(_) {
           tally.waits += 1
           run_breaks(edit torch, edit tally)
@@ -59,8 +67,15 @@ fn main() {
 
     if tally.ordered != orders.size { panic("an order didn't run just once") }
     if tally.waits < 1000 { panic("thousands of restarts should wait for a break") }
-    Console.print("welded {tally.welded}, and {tally.waits} restarts waited for a break")
+    tally
   })
+}
+
+fn main() {
+  began = Clock.monotonic()
+  tally = weld_plan(is_handed_in: false)
+  if weld_plan(is_handed_in: true) != tally { panic("handing in and restarting disagree") }
+  Console.print("welded {tally.welded}, and {tally.waits} restarts waited for a break")
 
   took = Clock.monotonic() - began
   if took > 60s { panic("this should take seconds, and took {took}") }
