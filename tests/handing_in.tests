@@ -1,8 +1,8 @@
 // Handing in a spoiled try, through the public calls.
-import torchbreaks { Counter, Refusal, Seam, Torch, with_torch }
+import torchbreaks { Counter, Refusal, Seam, with_torch }
 import ./helpers {
-  Station, WorkingStation, add, clean, clean_at, run_breaks, seams, tip, weld, weld_at_second_try,
-  weld_rest,
+  Station, WorkingStation, add, clean, clean_at, run_breaks, seams, spoil, tip, weld,
+  weld_at_second_try, weld_rest,
 }
 
 with Station = WorkingStation {}
@@ -18,14 +18,6 @@ test "after the arc goes out, the nozzle can be cleaned and no seam is lost" {
     torch.order([clean_at(0)])
     expect run_breaks(edit torch) == ["clean at boundary 0, as ordered, after 5s of arc: done"]
   })
-}
-
-// Starts the next seam, hands it in, and returns which seam that was.
-fn spoil(edit torch: Torch, spoiled: Duration) -> Seam {
-  bead = torch.start_seam()
-  seam = bead.seam
-  torch.hand_in(take bead, spoiled)
-  seam
 }
 
 test "handing in keeps the plan's numbering and its later orders" {

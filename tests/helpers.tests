@@ -41,6 +41,14 @@ pub fn weld_at_second_try(edit torch: Torch, spoiled: Duration) {
   torch.finish_seam(take second, actual)
 }
 
+// Starts the next seam, hands it in, and returns which seam that was.
+pub fn spoil(edit torch: Torch, spoiled: Duration) -> Seam {
+  bead = torch.start_seam()
+  seam = bead.seam
+  torch.hand_in(take bead, spoiled)
+  seam
+}
+
 pub fn run_breaks(edit torch: Torch) -> List<Text> { torch.run_breaks().map(report => "{report}") }
 
 // Welds the rest of the plan, and returns the reports.
