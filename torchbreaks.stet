@@ -11,6 +11,7 @@ must only panic explicitly
 import clock
 import runs
 import ./actions { Actions }
+import ./answers
 import ./ledger { Ledger, TorchId, Track, is_first_refusal }
 import ./orders
 import ./schedule
@@ -23,11 +24,11 @@ pub type Service = schedule.Service
 pub type Refusal = schedule.Refusal
 pub type Order = orders.Order
 pub type Bead = ledger.Bead
-pub type Counter = ledger.Counter
-pub type Outcome = ledger.Outcome
-pub type PlannedBreak = ledger.PlannedBreak
-pub type Problem = ledger.Problem
-pub type Report = ledger.Report
+pub type Counter = answers.Counter
+pub type Outcome = answers.Outcome
+pub type PlannedBreak = answers.PlannedBreak
+pub type Problem = answers.Problem
+pub type Report = answers.Report
 
 // Services the torch. It may use ports and wait, and has to catch its own failures.
 pub type Action = later fn() -> Outcome
