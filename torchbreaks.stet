@@ -12,10 +12,11 @@ import clock
 import runs
 import ./actions { Actions }
 import ./answers
-import ./ledger { Ledger, TorchId, Track, is_first_refusal }
+import ./ledger { Ledger, TorchId }
 import ./orders
 import ./schedule
 import ./timeline
+import ./track { Track, is_first_refusal }
 
 pub type ArcTime = timeline.ArcTime
 pub type PositiveArcTime = timeline.PositiveArcTime
