@@ -1,5 +1,7 @@
 // One torch's arc counters and its place in the plan. It decides what may happen next, and runs
 // nothing itself.
+part ledger_definitions
+
 import ./advice { advised, fewest_orders, fits }
 import ./answers { Counter, Outcome, PlannedBreak, Problem, Report }
 import ./orders { Order, Orders, is_rising, names }
@@ -415,260 +417,4 @@ pub fn Ledger.finish_break(edit self, take started: Break, take outcome: Outcome
 
   @activity = :idle
   Report { service: track.schedule.service.name, boundary: @boundary, arc, outcome, is_ordered }
-}
-
-// The claims use these definitions, which don't call the code that they judge.
-
-pub spec fn Ledger.services(self) -> [Service] { @tracks.map(track => track.schedule.service) }
-pub spec fn Ledger.counters(self) -> [Counter] { @tracks.map(track => track.counter) }
-
-pub spec fn Ledger.has_service(self, name: Str) -> Bool {
-  any track in @tracks { track.schedule.service.name == name }
-}
-
-// Whether the torch is welding a seam that has the name, planned time and index of the bead's.
-pub spec fn Ledger.is_welding_seam_of(self, bead: Bead) -> Bool {
-  seam = @timeline.seams.get(@boundary) else return false
-  @activity is :welding
-    and bead.seam.name == seam.name
-    and bead.seam.planned == seam.planned
-    and bead.seam_index == @boundary
-}
-
-pub spec fn Ledger.stands(self, order: Order) -> Bool {
-  any track in @tracks {
-    track.schedule.service.name == order.service and track.stands(@boundary, order.boundary)
-  }
-}
-
-pub spec fn Ledger.has_orders_of(self, other: Ledger) -> Bool {
-  every order: Order { @stands(order) == other.stands(order) }
-}
-
-pub spec fn Ledger.has_only_orders_changed(self, before: Ledger) -> Bool {
-  @services() == before.services()
-    and @counters() == before.counters()
-    and @timeline == before.timeline
-    and @boundary == before.boundary
-    and @activity == before.activity
-}
-
-// Whether every counter has gained just this arc time, and each track is otherwise as it was.
-pub spec fn Ledger.has_only_arc_added(self, before: Ledger, arc: ArcTime) -> Bool {
-  @tracks.size == before.tracks.size and every i, track in before.tracks {
-    @tracks[i]
-      == Track { ..track, counter: Counter { ..track.counter, arc: track.counter.arc + arc } }
-  }
-}
-
-spec fn Ledger.is_valid(self, order: Order, first: Int, last: Int) -> Bool {
-  @has_service(order.service) and first <= order.boundary <= last
-}
-
-// Whether the torch is between seams, and each order is for a known service and in this range.
-pub spec fn Ledger.can_order(self, orders: [Order], first: Int, last: Int) -> Bool {
-  @activity is :idle and every order in orders { @is_valid(order, first, last) }
-}
-
-// Whether the problem is the right reason to turn down these orders.
-pub spec fn Ledger.explains_orders(
-  self,
-  problem: Problem,
-  orders: [Order],
-  first: Int,
-  last: Int,
-) -> Bool {
-  if @activity is :welding { return problem is :mid_seam }
-  order = orders.first_where(each => not @is_valid(each, first, last)) else return false
-  problem
-    == if @has_service(order.service) {
-      :boundary_out_of_range(order)
-    } else {
-      :unknown_service(order)
-    }
-}
-
-// Whether the torch is between seams, and each of these orders stands.
-pub spec fn Ledger.can_withdraw(self, orders: [Order]) -> Bool {
-  @activity is :idle and every order in orders { @stands(order) }
-}
-
-// Whether the problem is the right reason not to withdraw these orders.
-pub spec fn Ledger.explains_withdrawal(self, problem: Problem, orders: [Order]) -> Bool {
-  if @activity is :welding { return problem is :mid_seam }
-  order = orders.first_where(each => not @stands(each)) else return false
-  problem == :no_such_order(order)
-}
-
-// Whether the list is by boundary and then in the order of registration, with no repeats.
-pub spec fn Ledger.is_in_running_order(self, orders: [Order]) -> Bool {
-  every j in 0..orders.size {
-    every i in 0..j {
-      orders[i].boundary < orders[j].boundary
-        or (orders[i].boundary == orders[j].boundary
-          and @rank(orders[i].service) < @rank(orders[j].service))
-    }
-  }
-}
-
-// Whether every service has some placing of its breaks that finishes the plan.
-pub spec fn Ledger.plan_works(self) -> Bool {
-  every track in @tracks { track.can_weld(@timeline, @boundary) }
-}
-
-pub spec fn Ledger.needs_break(self, index: Int) -> Bool {
-  0 <= index < @tracks.size and @tracks[index].needs_break(@timeline, @boundary)
-}
-
-pub spec fn Ledger.has_break_due(self) -> Bool {
-  any track in @tracks { track.needs_break(@timeline, @boundary) }
-}
-
-pub spec fn Ledger.has_failure(self) -> Bool {
-  any track in @tracks { track.counter.has_failed }
-}
-
-// Whether nothing stands in the way of the next seam.
-pub spec fn Ledger.is_ready(self) -> Bool {
-  @activity is :idle and @boundary < @timeline.seams.size and @plan_works() and not @has_break_due()
-}
-
-// Whether this is the ledger `before` at the start of a new plan. The given orders stand, and so do
-// those that carry over from the boundary that it was at.
-pub spec fn Ledger.is_loaded(self, before: Ledger, seams: [Seam], orders: [Order]) -> Bool {
-  @services() == before.services()
-    and @counters() == before.counters()
-    and @timeline.seams == seams
-    and @boundary == 0
-    and @activity is :idle
-    and every order: Order {
-      @stands(order)
-        == (orders.has(order) or (order.boundary == 0 and before.is_ordered_now(order.service)))
-    }
-}
-
-spec fn Ledger.is_ordered_now(self, name: Str) -> Bool {
-  any track in @tracks { track.schedule.service.name == name and track.is_ordered }
-}
-
-// Whether the orders can be given, and every service then has some placing that finishes this plan.
-pub spec fn Ledger.can_load(self, seams: [Seam], orders: [Order]) -> Bool {
-  @supposing(seams, orders) is some(loaded) and loaded.plan_works()
-}
-
-// Whether the problem is the right reason to turn down this plan.
-pub spec fn Ledger.explains_load(self, problem: Problem, seams: [Seam], orders: [Order]) -> Bool {
-  if not @can_order(orders, 0, seams.size) {
-    return @explains_orders(problem, orders, 0, seams.size)
-  }
-
-  loaded =
-    @with_plan(seams, orders) else return problem is :plan_too_long and Timeline.of(seams) is none
-  problem is :refused(refusal) and is_first_refusal(refusal, loaded.tracks, loaded.timeline, 0)
-}
-
-// Whether the torch is between seams, and no seam that's left is longer than an interval.
-pub spec fn Ledger.can_advise(self) -> Bool {
-  @activity is :idle and every track in @tracks { fits(track.course(@timeline), @boundary) }
-}
-
-// The boundaries of the best further orders for this service.
-pub spec fn Ledger.advised_for(self, track: Track) -> [Int] {
-  advised(track.course(@timeline), @boundary, track.due(@timeline, @boundary))
-}
-
-// Whether the list has each service's best further orders, in running order, and no others.
-pub spec fn Ledger.is_advice(self, orders: [Order]) -> Bool {
-  (every order in orders { @has_service(order.service) })
-    and (every track in @tracks {
-      every boundary: Int {
-        names(orders, track.schedule.service.name, boundary) == @advised_for(track).has(boundary)
-      }
-    })
-    and @is_in_running_order(orders)
-}
-
-// Whether the problem is the right reason to give no advice. A refusal names the first seam that's
-// longer than an interval, and the first service that it outlasts.
-pub spec fn Ledger.explains_advice(self, problem: Problem) -> Bool {
-  if @activity is :welding { return problem is :mid_seam }
-  :refused(refusal) = problem else return false
-  @boundary <= refusal.seam_index < @timeline.seams.size
-    and refusal.seam == @timeline.seams[refusal.seam_index]
-    and refusal.due_after == refusal.service.interval
-    and (every earlier in @boundary..refusal.seam_index {
-      every track in @tracks {
-        @timeline.seams[earlier].planned <= track.schedule.service.interval
-      }
-    })
-    and @tracks.first_where(track => refusal.seam.planned > track.schedule.service.interval)
-      is some(first)
-    and first.schedule.service == refusal.service
-}
-
-// This ledger as it would be with a new plan, these orders and those that carry over.
-pub spec fn Ledger.supposing(self, seams: [Seam], orders: [Order]) -> Ledger? {
-  if @can_order(orders, 0, seams.size) { @with_plan(seams, orders) } else { none }
-}
-
-// Whether the problem is a true reason not to start the next seam.
-pub spec fn Ledger.explains_start(self, problem: Problem) -> Bool {
-  match problem {
-    :mid_seam => @activity is :welding
-    :no_seam_left => @boundary == @timeline.seams.size
-    :refused(refusal) =>
-      not @plan_works() and is_first_refusal(refusal, @tracks, @timeline, @boundary)
-    :break_failed(name) => any track in @tracks {
-      track.schedule.service.name == name and track.counter.has_failed
-    }
-    :break_due(name) => any track in @tracks {
-      track.schedule.service.name == name
-        and track.needs_break(@timeline, @boundary)
-        and not track.counter.has_failed
-    }
-    :duplicate_service(_)
-      | :plan_too_long
-      | :unknown_service(_)
-      | :boundary_out_of_range(_)
-      | :no_such_order(_) => false
-  }
-}
-
-// The boundaries of this service's breaks to come, if all goes as planned.
-pub spec fn Ledger.breaks_of(self, track: Track) -> [Int] {
-  last_chances(track.course(@timeline), @boundary, track.due(@timeline, @boundary))
-}
-
-pub spec fn Ledger.is_planned(self, planned: PlannedBreak) -> Bool {
-  any track in @tracks {
-    track.schedule.service.name == planned.service
-      and @breaks_of(track).has(planned.boundary)
-      and planned.is_ordered == track.stands(@boundary, planned.boundary)
-  }
-}
-
-spec fn Ledger.lists_all_of(self, track: Track, breaks: [PlannedBreak]) -> Bool {
-  every boundary in @breaks_of(track) {
-    any planned in breaks {
-      planned.service == track.schedule.service.name and planned.boundary == boundary
-    }
-  }
-}
-
-// How many services were registered before this one.
-spec fn Ledger.rank(self, name: Str) -> Int {
-  @tracks.find_where(track => track.schedule.service.name == name) else @tracks.size
-}
-
-// Whether the list has each break to come once, in the order that they'll run in, and no others.
-pub spec fn Ledger.are_planned_breaks(self, breaks: [PlannedBreak]) -> Bool {
-  (every planned in breaks { @is_planned(planned) })
-    and (every track in @tracks { @lists_all_of(track, breaks) })
-    and every j in 0..breaks.size {
-      every i in 0..j {
-        breaks[i].boundary < breaks[j].boundary
-          or (breaks[i].boundary == breaks[j].boundary
-            and @rank(breaks[i].service) < @rank(breaks[j].service))
-      }
-    }
 }
