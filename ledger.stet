@@ -2,10 +2,9 @@
 // nothing itself.
 part ledger_definitions
 
-import ./advice { advised, fewest_orders, fits }
 import ./answers { Counter, Outcome, PlannedBreak, Problem, Report }
-import ./orders { Order, Orders, is_rising, names }
-import ./schedule { Refusal, Schedule, Service, last_chances }
+import ./orders { Order, is_rising, names }
+import ./schedule { Refusal, Service }
 import ./timeline { ArcTime, Seam, Timeline }
 import ./track { Track, first_refusal, is_first_refusal }
 
@@ -30,23 +29,18 @@ pub type Ledger {
 }
   claim @boundary <= @timeline.seams.size
   claim if @activity is :welding { @boundary < @timeline.seams.size }
-  claim every track in @tracks { track.schedule.timeline == @timeline }
+  claim every track in @tracks {
+    track.timeline() == @timeline and track.boundary == @boundary
+  }
 
   // No seam is welded past an order or a failure.
   claim if @activity is :welding {
     every track in @tracks { not track.is_ordered and not track.counter.has_failed }
   }
 
-  // No order is for a boundary that the plan doesn't have.
-  claim every track in @tracks {
-    every boundary in track.schedule.orders.boundaries { boundary <= @timeline.seams.size }
-  }
-
   // A name in a report or a problem means just one service.
   claim every index, track in @tracks {
-    every earlier in 0..index {
-      @tracks[earlier].schedule.service.name != track.schedule.service.name
-    }
+    every earlier in 0..index { @tracks[earlier].name() != track.name() }
   }
 
   claim every pub method { @torch == old @torch }
@@ -67,11 +61,11 @@ pub fn Ledger.register(edit self, service: Service, counter: Counter) fails Prob
 
   if @activity is :welding { fail :mid_seam }
   if @counter(service.name) is not none { fail :duplicate_service(service.name) }
-  @tracks.push(Track { schedule: Schedule.new(service, @timeline, Orders.empty()), counter })
+  @tracks.push(Track.new(service, counter, @timeline, @boundary))
 }
 
 pub fn Ledger.counter(self, name: Str) -> Counter? {
-  @tracks.first_where(track => track.schedule.service.name == name)?.counter
+  @tracks.first_where(track => track.name() == name)?.counter
 }
 
 pub fn Ledger.load(edit self, seams: [Seam], orders: [Order] = []) fails Problem {
@@ -88,7 +82,7 @@ pub fn Ledger.load(edit self, seams: [Seam], orders: [Order] = []) fails Problem
 
   @check_orders(orders, 0, seams.size)
   loaded = @with_plan(seams, orders) else fail :plan_too_long
-  if first_refusal(loaded.tracks, 0) is some(refusal) { fail :refused(refusal) }
+  if first_refusal(loaded.tracks) is some(refusal) { fail :refused(refusal) }
   self = loaded
 }
 
@@ -101,16 +95,7 @@ fn Ledger.with_plan(self, seams: [Seam], orders: [Order]) -> Ledger? {
   }
 
   timeline = try Timeline.of(seams)
-  tracks = @tracks.map(track => {
-    service = track.schedule.service
-    ordered = Orders.empty().plus(service.name, orders)
-    Track {
-      schedule: Schedule.new(service, timeline, ordered),
-      counter: track.counter,
-      is_ordered: track.is_ordered or ordered.has(0),
-    }
-  })
-
+  tracks = @tracks.map(track => track.with_plan(timeline, orders))
   Ledger { torch: @torch, tracks, timeline, boundary: 0, activity: :idle }
 }
 
@@ -129,7 +114,7 @@ pub fn Ledger.order(edit self, orders: [Order]) fails Problem {
   }
 
   @check_orders(orders, @boundary, @timeline.seams.size)
-  for edit track in @tracks { track.order(@boundary, orders) }
+  for edit track in @tracks { track.order(orders) }
 }
 
 pub fn Ledger.withdraw(edit self, orders: [Order]) fails Problem {
@@ -145,15 +130,13 @@ pub fn Ledger.withdraw(edit self, orders: [Order]) fails Problem {
 
   if @activity is :welding { fail :mid_seam }
   if orders.first_where(each => not @has_order(each)) is some(order) { fail :no_such_order(order) }
-  for edit track in @tracks { track.withdraw(@boundary, orders) }
+  for edit track in @tracks { track.withdraw(orders) }
 }
 
 fn Ledger.has_order(self, order: Order) -> Bool {
   claim result == @stands(order)
 
-  @tracks.any(track => {
-    track.schedule.service.name == order.service and track.has_order(@boundary, order.boundary)
-  })
+  @tracks.any(track => track.name() == order.service and track.has_order(order.boundary))
 }
 
 // Turns the orders down unless each is for a known service, at a boundary from `first` to `last`.
@@ -173,7 +156,7 @@ pub fn Ledger.standing_orders(self) -> List<Order> {
   claim every order: Order { result.has(order) == @stands(order) }
   claim @is_in_running_order(result)
 
-  @listed(@tracks.map(track => track.ordered_boundaries(@boundary)))
+  @listed(@tracks.map(track => track.ordered_boundaries()))
 }
 
 pub fn Ledger.advice(self) -> List<Order> fails Problem {
@@ -185,12 +168,12 @@ pub fn Ledger.advice(self) -> List<Order> fails Problem {
   if @activity is :welding { fail :mid_seam }
   for seam_index in @boundary..@timeline.seams.size {
     seam = @timeline.seams[seam_index]
-    track = @tracks.first_where(each => seam.planned > each.schedule.service.interval) else continue
-    service = track.schedule.service
+    track = @tracks.first_where(each => seam.planned > each.service().interval) else continue
+    service = track.service()
     fail :refused(Refusal { service, seam_index, seam, due_after: service.interval })
   }
 
-  @listed(@tracks.map(track => fewest_orders(track.schedule, @boundary, track.left())))
+  @listed(@tracks.map(track => track.advised_boundaries()))
 }
 
 pub fn Ledger.advice_for(self, seams: [Seam]) -> List<Order> fails Problem {
@@ -207,7 +190,7 @@ fn Ledger.listed(self, boundaries: [List<Int>]) -> List<Order> {
   claim every order in result { @has_service(order.service) }
   claim every index, track in @tracks {
     every boundary: Int {
-      names(result, track.schedule.service.name, boundary) == boundaries[index].has(boundary)
+      names(result, track.name(), boundary) == boundaries[index].has(boundary)
     }
   }
 
@@ -217,7 +200,7 @@ fn Ledger.listed(self, boundaries: [List<Int>]) -> List<Order> {
   for index, track in @tracks {
     // The list has the orders of the services before this one, by service and then by boundary.
     invariant every i in 0..index {
-      every boundary in boundaries[i] { names(orders, @tracks[i].schedule.service.name, boundary) }
+      every boundary in boundaries[i] { names(orders, @tracks[i].name(), boundary) }
     }
 
     invariant every order in orders {
@@ -231,7 +214,7 @@ fn Ledger.listed(self, boundaries: [List<Int>]) -> List<Order> {
       }
     }
 
-    service = track.schedule.service.name
+    service = track.name()
     orders.append(boundaries[index].map(boundary => Order { service, boundary }))
   }
 
@@ -243,12 +226,12 @@ fn Ledger.listed(self, boundaries: [List<Int>]) -> List<Order> {
 pub fn Ledger.planned_breaks(self) -> List<PlannedBreak> fails Problem {
   claim succeeds == @plan_works()
   claim if fails problem {
-    problem is :refused(refusal) and is_first_refusal(refusal, @tracks, @timeline, @boundary)
+    problem is :refused(refusal) and is_first_refusal(refusal, @tracks)
   }
 
   claim if succeeds { @are_planned_breaks(result) }
 
-  if first_refusal(@tracks, @boundary) is some(refusal) { fail :refused(refusal) }
+  if first_refusal(@tracks) is some(refusal) { fail :refused(refusal) }
 
   var breaks = List<PlannedBreak>()
   for index, track in @tracks {
@@ -262,12 +245,12 @@ pub fn Ledger.planned_breaks(self) -> List<PlannedBreak> fails Problem {
       }
     }
 
-    service = track.schedule.service.name
-    boundaries = track.schedule.breaks(@boundary, track.left())
+    service = track.name()
+    boundaries = track.planned_boundaries()
     breaks.append(boundaries.map(boundary => PlannedBreak {
       service,
       boundary,
-      is_ordered: track.has_order(@boundary, boundary),
+      is_ordered: track.has_order(boundary),
     }))
   }
 
@@ -293,14 +276,14 @@ pub fn Ledger.start_seam(edit self) -> Bead fails Problem {
   }
 
   claim if fails :refused(_) {
-    any track in @tracks { not track.can_weld(@timeline, @boundary) }
+    any track in @tracks { not track.can_weld() }
   }
 
   claim succeeds == (old self).is_ready()
   claim if fails problem { @explains_start(problem) }
 
   claim if succeeds {
-    every track in @tracks { track.can_weld(@timeline, @boundary) }
+    every track in @tracks { track.can_weld() }
   }
 
   // No seam starts after a failed action, or if it's planned to outlast a service's interval.
@@ -308,20 +291,18 @@ pub fn Ledger.start_seam(edit self) -> Bead fails Problem {
     every track in @tracks {
       not track.counter.has_failed
         and track.counter.arc.micros() + result.seam.planned.micros()
-          <= track.schedule.service.interval.micros()
+          <= track.service().interval.micros()
     }
   }
 
   if @activity is :welding { fail :mid_seam }
   seam = @timeline.seams.get(@boundary) else fail :no_seam_left
   if @tracks.first_where(track => track.counter.has_failed) is some(track) {
-    fail :break_failed(track.schedule.service.name)
+    fail :break_failed(track.name())
   }
 
-  if first_refusal(@tracks, @boundary) is some(refusal) { fail :refused(refusal) }
-  if @tracks.first_where(track => track.is_due(@boundary)) is some(track) {
-    fail :break_due(track.schedule.service.name)
-  }
+  if first_refusal(@tracks) is some(refusal) { fail :refused(refusal) }
+  if @tracks.first_where(track => track.is_due()) is some(track) { fail :break_due(track.name()) }
 
   @activity = :welding
   Bead { seam, seam_index: @boundary, torch: @torch }
@@ -337,23 +318,21 @@ pub fn Ledger.finish_seam(edit self, take bead: Bead, actual: ArcTime) {
   }
 
   claim @has_orders_of(old self)
-  claim every i, track in @tracks {
-    track.schedule == (old @tracks)[i].schedule
-      and track.is_ordered == track.schedule.orders.boundaries.has(@boundary)
+  claim every i, before in old @tracks {
+    @tracks[i].course() == before.course() and @tracks[i].is_ordered == before.stands(@boundary)
   }
 
   Bead { .. } = take bead
   @boundary += 1
   for edit track in @tracks {
-    track.counter.arc += actual
-    track.is_ordered = track.schedule.orders.has(@boundary)
+    track.add_arc(actual)
+    track.advance()
   }
 
   @activity = :idle
 }
 
-// Counts a spoiled try, and goes back to the boundary before its seam. That boundary's orders were
-// dealt with before the try, so `is_ordered` isn't read from the schedule again.
+// Counts a spoiled try, and goes back to the boundary before its seam.
 pub fn Ledger.scrap_try(edit self, take bead: Bead, spoiled: ArcTime) {
   require @owns(bead)
   claim never panics
@@ -361,7 +340,7 @@ pub fn Ledger.scrap_try(edit self, take bead: Bead, spoiled: ArcTime) {
   claim @has_only_arc_added(old self, spoiled)
 
   Bead { .. } = take bead
-  for edit track in @tracks { track.counter.arc += spoiled }
+  for edit track in @tracks { track.add_arc(spoiled) }
   @activity = :idle
 }
 
@@ -376,9 +355,9 @@ pub fn Ledger.start_break(edit self, track_index: Size) -> Break? {
   }
 
   claim if @tracks[track_index].must_be_serviced() { result is not none }
-  claim (result is not none) == @tracks[track_index].needs_break(@timeline, @boundary)
+  claim (result is not none) == @tracks[track_index].needs_break()
 
-  if not @tracks[track_index].is_due(@boundary) { return none }
+  if not @tracks[track_index].is_due() { return none }
   @activity = :servicing
   Break { track_index }
 }
@@ -395,26 +374,15 @@ pub fn Ledger.finish_break(edit self, take started: Break, take outcome: Outcome
   claim @tracks[index].counter
     == if old outcome is :done { Counter {} } else { Counter { ..before, has_failed: true } }
 
-  claim result.outcome == old outcome and result.service == @tracks[index].schedule.service.name
+  claim result.outcome == old outcome and result.service == @tracks[index].name()
   claim result.boundary == @boundary and result.arc == before.arc
   claim result.is_ordered == (old @tracks)[index].is_ordered
   claim @tracks[index].is_ordered == (result.is_ordered and old outcome is not :done)
-  claim @tracks[index].schedule == (old @tracks)[index].schedule
+  claim @tracks[index].course() == (old @tracks)[index].course()
   claim @needs_break(index) == (old outcome is not :done)
   claim if (old self).needs_break(index) and (old self).plan_works() { @plan_works() }
 
   Break { track_index } = take started
-  edit track = @tracks[track_index]
-  arc = track.counter.arc
-  is_ordered = track.is_ordered
-  match outcome {
-    :done => {
-      track.counter = Counter {}
-      track.is_ordered = false
-    }
-    :failed(_) => track.counter.has_failed = true
-  }
-
   @activity = :idle
-  Report { service: track.schedule.service.name, boundary: @boundary, arc, outcome, is_ordered }
+  @tracks[track_index].record(outcome)
 }

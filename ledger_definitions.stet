@@ -4,32 +4,30 @@ part of ledger
 
 // The services and their counters
 
-pub spec fn Ledger.services(self) -> [Service] { @tracks.map(track => track.schedule.service) }
+pub spec fn Ledger.services(self) -> [Service] { @tracks.map(track => track.service()) }
 
 pub spec fn Ledger.counters(self) -> [Counter] { @tracks.map(track => track.counter) }
 
 pub spec fn Ledger.has_service(self, name: Str) -> Bool {
-  any track in @tracks { track.schedule.service.name == name }
+  any track in @tracks { track.name() == name }
 }
 
 // How many services were registered before this one.
 spec fn Ledger.rank(self, name: Str) -> Int {
-  @tracks.find_where(track => track.schedule.service.name == name) else @tracks.size
+  @tracks.find_where(track => track.name() == name) else @tracks.size
 }
 
 // Whether every counter has gained just this arc time, and each track is otherwise as it was.
 pub spec fn Ledger.has_only_arc_added(self, before: Ledger, arc: ArcTime) -> Bool {
-  @tracks.size == before.tracks.size and every i, track in before.tracks {
-    @tracks[i]
-      == Track { ..track, counter: Counter { ..track.counter, arc: track.counter.arc + arc } }
-  }
+  @tracks.size == before.tracks.size
+    and every i, track in before.tracks { @tracks[i].has_only_arc_added(track, arc) }
 }
 
 // Orders
 
 pub spec fn Ledger.stands(self, order: Order) -> Bool {
   any track in @tracks {
-    track.schedule.service.name == order.service and track.stands(@boundary, order.boundary)
+    track.name() == order.service and track.stands(order.boundary)
   }
 }
 
@@ -99,38 +97,33 @@ pub spec fn Ledger.is_in_running_order(self, orders: [Order]) -> Bool {
 
 // Whether every service has some placing of its breaks that finishes the plan.
 pub spec fn Ledger.plan_works(self) -> Bool {
-  every track in @tracks { track.can_weld(@timeline, @boundary) }
+  every track in @tracks { track.can_weld() }
 }
 
 pub spec fn Ledger.needs_break(self, index: Int) -> Bool {
-  0 <= index < @tracks.size and @tracks[index].needs_break(@timeline, @boundary)
+  0 <= index < @tracks.size and @tracks[index].needs_break()
 }
 
 pub spec fn Ledger.has_break_due(self) -> Bool {
-  any track in @tracks { track.needs_break(@timeline, @boundary) }
+  any track in @tracks { track.needs_break() }
 }
 
 pub spec fn Ledger.has_failure(self) -> Bool {
   any track in @tracks { track.counter.has_failed }
 }
 
-// The boundaries of this service's breaks to come, if all goes as planned.
-pub spec fn Ledger.breaks_of(self, track: Track) -> [Int] {
-  last_chances(track.course(@timeline), @boundary, track.due(@timeline, @boundary))
-}
-
 pub spec fn Ledger.is_planned(self, planned: PlannedBreak) -> Bool {
   any track in @tracks {
-    track.schedule.service.name == planned.service
-      and @breaks_of(track).has(planned.boundary)
-      and planned.is_ordered == track.stands(@boundary, planned.boundary)
+    track.name() == planned.service
+      and track.breaks_to_come().has(planned.boundary)
+      and planned.is_ordered == track.stands(planned.boundary)
   }
 }
 
 spec fn Ledger.lists_all_of(self, track: Track, breaks: [PlannedBreak]) -> Bool {
-  every boundary in @breaks_of(track) {
+  every boundary in track.breaks_to_come() {
     any planned in breaks {
-      planned.service == track.schedule.service.name and planned.boundary == boundary
+      planned.service == track.name() and planned.boundary == boundary
     }
   }
 }
@@ -160,15 +153,12 @@ pub spec fn Ledger.explains_start(self, problem: Problem) -> Bool {
   match problem {
     :mid_seam => @activity is :welding
     :no_seam_left => @boundary == @timeline.seams.size
-    :refused(refusal) =>
-      not @plan_works() and is_first_refusal(refusal, @tracks, @timeline, @boundary)
+    :refused(refusal) => not @plan_works() and is_first_refusal(refusal, @tracks)
     :break_failed(name) => any track in @tracks {
-      track.schedule.service.name == name and track.counter.has_failed
+      track.name() == name and track.counter.has_failed
     }
     :break_due(name) => any track in @tracks {
-      track.schedule.service.name == name
-        and track.needs_break(@timeline, @boundary)
-        and not track.counter.has_failed
+      track.name() == name and track.needs_break() and not track.counter.has_failed
     }
     :duplicate_service(_)
       | :plan_too_long
@@ -191,12 +181,7 @@ pub spec fn Ledger.is_welding_seam_of(self, bead: Bead) -> Bool {
 
 // Whether the torch is between seams, and no seam that's left is longer than an interval.
 pub spec fn Ledger.can_advise(self) -> Bool {
-  @activity is :idle and every track in @tracks { fits(track.course(@timeline), @boundary) }
-}
-
-// The boundaries of the best further orders for this service.
-pub spec fn Ledger.advised_for(self, track: Track) -> [Int] {
-  advised(track.course(@timeline), @boundary, track.due(@timeline, @boundary))
+  @activity is :idle and every track in @tracks { track.can_advise() }
 }
 
 // Whether the list has each service's best further orders, in running order, and no others.
@@ -204,7 +189,7 @@ pub spec fn Ledger.is_advice(self, orders: [Order]) -> Bool {
   (every order in orders { @has_service(order.service) })
     and (every track in @tracks {
       every boundary: Int {
-        names(orders, track.schedule.service.name, boundary) == @advised_for(track).has(boundary)
+        names(orders, track.name(), boundary) == track.best_orders().has(boundary)
       }
     })
     and @is_in_running_order(orders)
@@ -219,13 +204,10 @@ pub spec fn Ledger.explains_advice(self, problem: Problem) -> Bool {
     and refusal.seam == @timeline.seams[refusal.seam_index]
     and refusal.due_after == refusal.service.interval
     and (every earlier in @boundary..refusal.seam_index {
-      every track in @tracks {
-        @timeline.seams[earlier].planned <= track.schedule.service.interval
-      }
+      every track in @tracks { @timeline.seams[earlier].planned <= track.service().interval }
     })
-    and @tracks.first_where(track => refusal.seam.planned > track.schedule.service.interval)
-      is some(first)
-    and first.schedule.service == refusal.service
+    and @tracks.first_where(track => refusal.seam.planned > track.service().interval) is some(first)
+    and first.service() == refusal.service
 }
 
 // New plans
@@ -245,7 +227,7 @@ pub spec fn Ledger.is_loaded(self, before: Ledger, seams: [Seam], orders: [Order
 }
 
 spec fn Ledger.is_ordered_now(self, name: Str) -> Bool {
-  any track in @tracks { track.schedule.service.name == name and track.is_ordered }
+  any track in @tracks { track.name() == name and track.is_ordered }
 }
 
 // This ledger as it would be with a new plan, these orders and those that carry over. Only code
@@ -268,5 +250,5 @@ pub spec fn Ledger.explains_load(self, problem: Problem, seams: [Seam], orders: 
 
   loaded =
     @supposing(seams, orders) else return problem is :plan_too_long and Timeline.of(seams) is none
-  problem is :refused(refusal) and is_first_refusal(refusal, loaded.tracks, loaded.timeline, 0)
+  problem is :refused(refusal) and is_first_refusal(refusal, loaded.tracks)
 }

@@ -187,7 +187,7 @@ pub spec fn are_boundaries_of(orders: [Order], name: Str, boundaries: [Int]) -> 
 pub spec fn is_advice_no_worse(ledger: Ledger, index: Int, boundaries: [Int]) -> Bool {
   ledger.can_advise()
     and ledger.tracks.get(index) is some(track)
-    and is_no_worse(ledger.advised_for(track), boundaries)
+    and is_no_worse(track.best_orders(), boundaries)
 }
 
 // What giving the orders does to one service's course and due time.
@@ -198,32 +198,29 @@ proof fn given_to_service(before: Ledger, after: Ledger, orders: [Order], index:
 
   spec was = before.tracks[index]
   spec now = after.tracks[index]
-  spec course = was.course(before.timeline)
+  spec course = was.course()
 
-  require are_boundaries_of(orders, was.schedule.service.name, more)
+  require are_boundaries_of(orders, was.name(), more)
 
-  claim is_ordered_further(course, now.course(after.timeline), before.boundary, more)
-  claim now.due(after.timeline, after.boundary)
-    == due_with(course, more, was.due(before.timeline, before.boundary))
+  claim is_ordered_further(course, now.course(), before.boundary, more)
+  claim now.due() == due_with(course, more, was.due())
 
-  name = was.schedule.service.name
+  name = was.name()
   prove before.services()[index] == after.services()[index]
     and before.counters()[index] == after.counters()[index]
   prove every boundary in before.boundary..course.size() {
-    now.stands(before.boundary, boundary)
-      == (was.stands(before.boundary, boundary) or more.has(boundary))
+    now.stands(boundary) == (was.stands(boundary) or more.has(boundary))
   } by {
     order = Order { service: name, boundary }
-    prove after.stands(order) == now.stands(before.boundary, boundary)
-    prove before.stands(order) == was.stands(before.boundary, boundary)
+    prove after.stands(order) == now.stands(boundary)
+    prove before.stands(order) == was.stands(boundary)
     prove orders.has(order) == more.has(boundary)
   }
 
-  prove now.stands(before.boundary, before.boundary)
-    == (was.is_ordered or more.has(before.boundary))
+  prove now.stands(before.boundary) == (was.is_ordered or more.has(before.boundary))
   prove now.is_ordered == (was.is_ordered or more.first() == before.boundary)
-  prove is_ordered_further(course, now.course(after.timeline), before.boundary, more)
-  step_past(course, now.course(after.timeline), before.boundary, more)
+  prove is_ordered_further(course, now.course(), before.boundary, more)
+  step_past(course, now.course(), before.boundary, more)
 }
 
 pub proof fn advice_can_be_given(ledger: Ledger, advice: [Order]) {
@@ -233,9 +230,8 @@ pub proof fn advice_can_be_given(ledger: Ledger, advice: [Order]) {
   prove every order in advice {
     ledger.boundary <= order.boundary <= ledger.timeline.seams.size
   } by {
-    if ledger.tracks.first_where(each => each.schedule.service.name == order.service)
-        is some(track) {
-      prove names(advice, track.schedule.service.name, order.boundary)
+    if ledger.tracks.first_where(each => each.name() == order.service) is some(track) {
+      prove names(advice, track.name(), order.boundary)
     }
   }
 }
@@ -244,15 +240,10 @@ pub proof fn advice_works(before: Ledger, after: Ledger, advice: [Order]) {
   require before.can_advise(), before.is_advice(advice), is_given(before, after, advice)
   claim after.plan_works()
 
-  prove every index, now in after.tracks { now.can_weld(after.timeline, after.boundary) } by {
+  prove every index, now in after.tracks { now.can_weld() } by {
     was = before.tracks[index]
-    given_to_service(before, after, advice, index, before.advised_for(was))
-    advised_orders_work(
-      was.course(before.timeline),
-      now.course(after.timeline),
-      before.boundary,
-      was.due(before.timeline, before.boundary),
-    )
+    given_to_service(before, after, advice, index, was.best_orders())
+    advised_orders_work(was.course(), now.course(), before.boundary, was.due())
   }
 }
 
@@ -267,29 +258,17 @@ pub proof fn advice_is_best(
 
   spec was = before.tracks[index]
 
-  require are_boundaries_of(orders, was.schedule.service.name, more)
+  require are_boundaries_of(orders, was.name(), more)
 
   claim is_advice_no_worse(before, index, more)
 
   prove after.services().size == before.services().size
   now = after.tracks[index]
   given_to_service(before, after, orders, index, more)
-  prove every i, track in before.tracks {
-    fits(track.course(before.timeline), before.boundary)
-  } by {
+  prove every i, track in before.tracks { track.can_advise() } by {
     ordered = after.tracks[i]
-    fits_if_finished(
-      ordered.course(after.timeline),
-      after.boundary,
-      ordered.due(after.timeline, after.boundary),
-    )
+    fits_if_finished(ordered.course(), after.boundary, ordered.due())
   }
 
-  advised_orders_are_best(
-    was.course(before.timeline),
-    now.course(after.timeline),
-    before.boundary,
-    was.due(before.timeline, before.boundary),
-    more,
-  )
+  advised_orders_are_best(was.course(), now.course(), before.boundary, was.due(), more)
 }

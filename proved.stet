@@ -126,11 +126,7 @@ pub fn order_otherwise(edit torch: Torch, orders: [Order], index: Size, boundari
     fails Problem {
   spec before = (old torch).state()
   proved require index < torch.state().tracks.size
-  proved require are_boundaries_of(
-    orders,
-    torch.state().tracks[index].schedule.service.name,
-    boundaries,
-  )
+  proved require are_boundaries_of(orders, torch.state().tracks[index].name(), boundaries)
   claim if succeeds and torch.state().plan_works() { is_advice_no_worse(before, index, boundaries) }
 
   torch.order(orders)
@@ -149,11 +145,7 @@ pub fn load_otherwise(
 ) fails Problem {
   spec supposed = (old torch).state().supposing(seams, [])
   proved require index < torch.state().tracks.size
-  proved require are_boundaries_of(
-    orders,
-    torch.state().tracks[index].schedule.service.name,
-    boundaries,
-  )
+  proved require are_boundaries_of(orders, torch.state().tracks[index].name(), boundaries)
   claim if succeeds and supposed is some(before) { is_advice_no_worse(before, index, boundaries) }
 
   torch.load(seams, orders)
@@ -199,10 +191,7 @@ fn weld(edit torch: Torch, index: Size, name: Str) fails Problem {
   // A seam that takes its planned time moves no due time, even if it ends at an order.
   spec before = (old torch).state()
   spec after = torch.state()
-  prove every i, track in after.tracks {
-    track.due(after.timeline, after.boundary)
-      == before.tracks[i].due(before.timeline, before.boundary)
-  }
+  prove every i, track in after.tracks { track.due() == before.tracks[i].due() }
 }
 
 // Whether the torch is between seams of a plan that works, with the named service at this index.
@@ -210,7 +199,7 @@ spec fn is_on_course(torch: Torch, index: Int, name: Str) -> Bool {
   not torch.is_welding()
     and torch.state().plan_works()
     and 0 <= index < torch.state().tracks.size
-    and torch.state().tracks[index].schedule.service.name == name
+    and torch.state().tracks[index].name() == name
 }
 
 // Whether every counter has gained this many microseconds, up to the largest Duration.
@@ -225,5 +214,5 @@ spec fn has_gained(before: Torch, after: Torch, micros: Int) -> Bool {
 // What `planned_breaks` is proved to list for this service.
 spec fn breaks_to_come(torch: Torch, index: Int) -> [Int] {
   track = torch.state().tracks.get(index) else return []
-  torch.state().breaks_of(track)
+  track.breaks_to_come()
 }

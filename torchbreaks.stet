@@ -236,8 +236,7 @@ pub fn Torch.planned_breaks(self) -> List<PlannedBreak> fails Problem {
   claim never panics
   claim succeeds == @ledger.plan_works()
   claim if fails problem {
-    problem is :refused(refusal)
-      and is_first_refusal(refusal, @ledger.tracks, @ledger.timeline, @ledger.boundary)
+    problem is :refused(refusal) and is_first_refusal(refusal, @ledger.tracks)
   }
 
   claim if succeeds { @ledger.are_planned_breaks(result) }
@@ -279,9 +278,7 @@ pub fn Torch.run_breaks(edit self) -> List<Report> fails Problem uses tasks {
 
   claim if succeeds {
     result.map(report => report.service)
-      == (old @ledger).tracks
-        .filter(track => track.needs_break(@ledger.timeline, @ledger.boundary))
-        .map(track => track.schedule.service.name)
+      == (old @ledger).tracks.filter(track => track.needs_break()).map(track => track.name())
   }
 
   claim if succeeds {
@@ -328,8 +325,8 @@ pub fn Torch.run_breaks(edit self) -> List<Report> fails Problem uses tasks {
 
     invariant reports.map(report => report.service)
       == (old @ledger).tracks[..index]
-        .filter(track => track.needs_break(@ledger.timeline, @ledger.boundary))
-        .map(track => track.schedule.service.name)
+        .filter(track => track.needs_break())
+        .map(track => track.name())
 
     invariant if (old @ledger).plan_works() { @ledger.plan_works() }
     invariant every i in 0..index {
@@ -373,7 +370,7 @@ pub fn Torch.start_seam(edit self) -> Bead fails Problem {
     every track in @ledger.tracks {
       not track.counter.has_failed
         and track.counter.arc.micros() + result.seam.planned.micros()
-          <= track.schedule.service.interval.micros()
+          <= track.service().interval.micros()
     }
   }
 
@@ -393,9 +390,9 @@ pub fn Torch.finish_seam(edit self, take bead: Bead, actual: ArcTime) {
     @ledger.tracks[i].counter == Counter { ..before.counter, arc: before.counter.arc + actual }
   }
 
-  claim every i, track in @ledger.tracks {
-    track.schedule == (old @ledger.tracks)[i].schedule
-      and track.is_ordered == track.schedule.orders.boundaries.has(@ledger.boundary)
+  claim every i, before in old @ledger.tracks {
+    @ledger.tracks[i].course() == before.course()
+      and @ledger.tracks[i].is_ordered == before.stands(@ledger.boundary)
   }
 
   @ledger.finish_seam(take bead, actual)
@@ -439,7 +436,7 @@ pub fn Torch.restart_seam(edit self, take bead: Bead, spoiled: ArcTime) -> Bead 
     every track in @ledger.tracks {
       not track.counter.has_failed
         and track.counter.arc.micros() + result.seam.planned.micros()
-          <= track.schedule.service.interval.micros()
+          <= track.service().interval.micros()
     }
   }
 
@@ -465,7 +462,7 @@ pub fn Torch.counter(self, service: Str) -> Counter? {
   claim never panics
   claim (result is not none) == @ledger.has_service(service)
   claim every track in @ledger.tracks {
-    if track.schedule.service.name == service { result == track.counter }
+    if track.name() == service { result == track.counter }
   }
 
   @ledger.counter(service)
@@ -480,7 +477,7 @@ spec fn is_accounted_for(before: Track, after: Track, reports: [Report]) -> Bool
   if after.counter == before.counter and not before.must_be_serviced() { return true }
 
   before.may_be_serviced() and any report in reports {
-    report.service == before.schedule.service.name and match report.outcome {
+    report.service == before.name() and match report.outcome {
       :done => after.counter == Counter {}
       :failed(_) => after.counter == Counter { ..before.counter, has_failed: true }
     }
@@ -505,7 +502,7 @@ spec fn is_recorded(index: Int, before: Ledger, after: Ledger, reports: [Report]
         and after.tracks[index].counter
           == (if outcome is :done { Counter {} } else { Counter { ..counter, has_failed: true } })
         and reports.has(Report {
-          service: before.tracks[index].schedule.service.name,
+          service: before.tracks[index].name(),
           boundary: before.boundary,
           arc: counter.arc,
           outcome,
