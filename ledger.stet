@@ -4,6 +4,7 @@ part ledger_definitions
 
 import ./answers { Counter, Outcome, PlannedBreak, Problem, Report }
 import ./orders { Order, is_rising, names }
+import ./running_order { Slot, in_running_order }
 import ./schedule { Refusal, Service }
 import ./timeline { ArcTime, Seam, Timeline }
 import ./track { Track, first_refusal, is_first_refusal }
@@ -196,31 +197,8 @@ fn Ledger.listed(self, boundaries: [List<Int>]) -> List<Order> {
 
   claim @is_in_running_order(result)
 
-  var orders = List<Order>()
-  for index, track in @tracks {
-    // The list has the orders of the services before this one, by service and then by boundary.
-    invariant every i in 0..index {
-      every boundary in boundaries[i] { names(orders, @tracks[i].name(), boundary) }
-    }
-
-    invariant every order in orders {
-      @rank(order.service) < index and boundaries[@rank(order.service)].has(order.boundary)
-    }
-
-    invariant every j in 0..orders.size {
-      every i in 0..j {
-        @rank(orders[i].service) < @rank(orders[j].service)
-          or (orders[i].service == orders[j].service and orders[i].boundary < orders[j].boundary)
-      }
-    }
-
-    service = track.name()
-    orders.append(boundaries[index].map(boundary => Order { service, boundary }))
-  }
-
-  // The sort is stable, so a boundary's orders stay in the order of registration.
-  orders.sort_by(order => order.boundary)
-  orders
+  in_running_order(boundaries)
+    .map(slot => Order { service: @tracks[slot.track_index].name(), boundary: slot.boundary })
 }
 
 pub fn Ledger.planned_breaks(self) -> List<PlannedBreak> fails Problem {
@@ -232,31 +210,12 @@ pub fn Ledger.planned_breaks(self) -> List<PlannedBreak> fails Problem {
   claim if succeeds { @are_planned_breaks(result) }
 
   if first_refusal(@tracks) is some(refusal) { fail :refused(refusal) }
-
-  var breaks = List<PlannedBreak>()
-  for index, track in @tracks {
-    // The list has the breaks of the services before this one, by service and then by boundary.
-    invariant every i in 0..index { @lists_all_of(@tracks[i], breaks) }
-    invariant every planned in breaks { @is_planned(planned) and @rank(planned.service) < index }
-    invariant every j in 0..breaks.size {
-      every i in 0..j {
-        @rank(breaks[i].service) < @rank(breaks[j].service)
-          or (breaks[i].service == breaks[j].service and breaks[i].boundary < breaks[j].boundary)
-      }
-    }
-
-    service = track.name()
-    boundaries = track.planned_boundaries()
-    breaks.append(boundaries.map(boundary => PlannedBreak {
-      service,
-      boundary,
-      is_ordered: track.has_order(boundary),
-    }))
-  }
-
-  // The sort is stable, so a boundary's breaks stay in the order that they'll run in.
-  breaks.sort_by(planned => planned.boundary)
-  breaks
+  in_running_order(@tracks.map(track => track.planned_boundaries())).map(slot => {
+    track = @tracks[slot.track_index]
+    prove track.breaks_to_come().has(slot.boundary)
+    is_ordered = track.has_order(slot.boundary)
+    PlannedBreak { service: track.name(), boundary: slot.boundary, is_ordered }
+  })
 }
 
 // The id isn't enough, since torches in different scopes may both be `only`.

@@ -82,15 +82,11 @@ pub spec fn Ledger.explains_withdrawal(self, problem: Problem, orders: [Order]) 
   problem == :no_such_order(order)
 }
 
-// Whether the list is by boundary and then in the order of registration, with no repeats.
 pub spec fn Ledger.is_in_running_order(self, orders: [Order]) -> Bool {
-  every j in 0..orders.size {
-    every i in 0..j {
-      orders[i].boundary < orders[j].boundary
-        or (orders[i].boundary == orders[j].boundary
-          and @rank(orders[i].service) < @rank(orders[j].service))
-    }
-  }
+  running_order.is_in_running_order(orders.map(order => Slot {
+    boundary: order.boundary,
+    track_index: @rank(order.service),
+  }))
 }
 
 // Breaks
@@ -132,13 +128,10 @@ spec fn Ledger.lists_all_of(self, track: Track, breaks: [PlannedBreak]) -> Bool 
 pub spec fn Ledger.are_planned_breaks(self, breaks: [PlannedBreak]) -> Bool {
   (every planned in breaks { @is_planned(planned) })
     and (every track in @tracks { @lists_all_of(track, breaks) })
-    and every j in 0..breaks.size {
-      every i in 0..j {
-        breaks[i].boundary < breaks[j].boundary
-          or (breaks[i].boundary == breaks[j].boundary
-            and @rank(breaks[i].service) < @rank(breaks[j].service))
-      }
-    }
+    and @is_in_running_order(breaks.map(each => Order {
+      service: each.service,
+      boundary: each.boundary,
+    }))
 }
 
 // Seams

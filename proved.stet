@@ -108,7 +108,12 @@ pub fn load_as_advised(edit torch: Torch, seams: [Seam]) fails Problem {
   advice = torch.advice_for(seams)
   spec supposed = torch.state().supposing(seams, [])
   prove torch.state().can_order(advice, 0, seams.size) by {
-    if supposed is some(before) { advice_can_be_given(before, advice) }
+    if supposed is some(before) {
+      advice_can_be_given(before, advice)
+      prove every order in advice {
+        before.has_service(order.service) and torch.state().has_service(order.service)
+      }
+    }
   }
 
   prove if torch.state().supposing(seams, advice) is some(after) { after.plan_works() } by {

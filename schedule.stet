@@ -102,7 +102,7 @@ pub fn Schedule.next_break(self, boundary: Size, left: ArcTime) -> Placement {
 }
 
 // The boundaries of all the breaks to come, if each seam takes its planned time.
-pub fn Schedule.breaks(self, boundary: Size, left: ArcTime) -> List<Size> {
+pub fn Schedule.breaks(self, boundary: Size, left: ArcTime) -> List<Int> {
   require boundary < @timeline.times.size
 
   spec first_due = falls_due(@timeline, @orders, boundary, left)
@@ -110,7 +110,7 @@ pub fn Schedule.breaks(self, boundary: Size, left: ArcTime) -> List<Size> {
   spec all = last_chances(@course(), boundary, first_due)
   claim result == all
 
-  var breaks = List<Size>(), next = @next_break(boundary, left)
+  var breaks = List<Int>(), next = @next_break(boundary, left)
   spec var due = first_due
   for at in boundary..@timeline.times.size {
     invariant breaks + last_chances(@course(), at, due) == all

@@ -73,7 +73,7 @@ pub fn Track.is_due(self) -> Bool {
 }
 
 // The boundaries of the breaks to come, earliest first.
-pub fn Track.planned_boundaries(self) -> List<Size> {
+pub fn Track.planned_boundaries(self) -> List<Int> {
   proved require @can_weld()
   claim result == @breaks_to_come()
 
