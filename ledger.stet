@@ -292,7 +292,7 @@ pub fn Ledger.finish_seam(edit self, take bead: Bead, actual: ArcTime) {
 }
 
 // Counts a spoiled try, and goes back to the boundary before its seam.
-pub fn Ledger.scrap_try(edit self, take bead: Bead, spoiled: ArcTime) {
+pub fn Ledger.hand_in(edit self, take bead: Bead, spoiled: ArcTime) {
   require @owns(bead)
   claim never panics
   claim @activity is :idle and @timeline == old @timeline and @boundary == old @boundary

@@ -408,7 +408,7 @@ pub fn Torch.hand_in(edit self, take bead: Bead, spoiled: ArcTime) {
   claim @ledger.timeline == old @ledger.timeline and @ledger.boundary == old @ledger.boundary
   claim @seams_left() == (old self).seams_left() and not @is_welding()
 
-  @ledger.scrap_try(take bead, spoiled)
+  @ledger.hand_in(take bead, spoiled)
 }
 
 // Adds a spoiled try's arc time to every counter, and starts the same seam again. It fails if that
@@ -440,7 +440,7 @@ pub fn Torch.restart_seam(edit self, take bead: Bead, spoiled: ArcTime) -> Bead 
     }
   }
 
-  @ledger.scrap_try(take bead, spoiled)
+  @ledger.hand_in(take bead, spoiled)
   @ledger.start_seam()
 }
 

@@ -67,7 +67,7 @@ test "a failed action blocks the next seam, and only that action is run again" {
   expect services_run() == ["clean", "tip", "clean"]
 }
 
-test "a failure that was saved before a restart still blocks the torch" {
+test "a failure that was saved by an earlier run of the program still blocks the torch" {
   with_torch((edit torch) => {
     torch.register(clean, () => Station.run("clean"), Counter { arc: 80s, has_failed: true })
     torch.load([Seam { name: "tack", planned: 1s }])
