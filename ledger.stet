@@ -39,6 +39,14 @@ pub type Ledger {
     every track in @tracks { not track.is_ordered and not track.counter.has_failed }
   }
 
+  // No seam starts, or starts again, if it's planned to outlast a service's interval.
+  claim if @activity is :welding {
+    every track in @tracks {
+      track.counter.arc.micros() + @timeline.seams[@boundary].planned.micros()
+        <= track.service().interval.micros()
+    }
+  }
+
   // A name in a report or a problem means just one service.
   claim every index, track in @tracks {
     every earlier in 0..index { @tracks[earlier].name() != track.name() }
@@ -228,31 +236,11 @@ pub fn Ledger.owns(self, bead: Bead) -> Bool {
 
 pub fn Ledger.start_seam(edit self) -> Bead fails Problem {
   proved require @activity is not :servicing
-  claim @tracks == old @tracks and @timeline == old @timeline and @boundary == old @boundary
-  claim @activity == if succeeds { :welding } else { old @activity }
-  claim if succeeds {
-    old @activity is :idle and result.seam == @timeline.seams[@boundary] and @owns(result)
-  }
-
-  claim if fails :refused(_) {
-    any track in @tracks { not track.can_weld() }
-  }
-
   claim succeeds == (old self).is_ready()
   claim if fails problem { @explains_start(problem) }
-
-  claim if succeeds {
-    every track in @tracks { track.can_weld() }
-  }
-
-  // No seam starts after a failed action, or if it's planned to outlast a service's interval.
-  claim if succeeds {
-    every track in @tracks {
-      not track.counter.has_failed
-        and track.counter.arc.micros() + result.seam.planned.micros()
-          <= track.service().interval.micros()
-    }
-  }
+  claim if succeeds { result.seam == @timeline.seams[@boundary] and @owns(result) }
+  claim @tracks == old @tracks and @timeline == old @timeline and @boundary == old @boundary
+  claim @activity == if succeeds { :welding } else { old @activity }
 
   if @activity is :welding { fail :mid_seam }
   seam = @timeline.seams.get(@boundary) else fail :no_seam_left

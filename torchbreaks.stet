@@ -365,15 +365,6 @@ pub fn Torch.start_seam(edit self) -> Bead fails Problem {
     }
   }
 
-  // No seam starts after a failed action, or if it's planned to outlast a service's interval.
-  claim if succeeds {
-    every track in @ledger.tracks {
-      not track.counter.has_failed
-        and track.counter.arc.micros() + result.seam.planned.micros()
-          <= track.service().interval.micros()
-    }
-  }
-
   @ledger.start_seam()
 }
 
@@ -429,15 +420,6 @@ pub fn Torch.restart_seam(edit self, take bead: Bead, spoiled: ArcTime) -> Bead 
   claim if succeeds { @owns(result) and result.seam == @seams_left()[0] }
   claim if fails problem {
     (problem is :refused(_) | :break_due(_)) and @ledger.explains_start(problem)
-  }
-
-  // No new try starts after a failed action, or if it's planned to outlast a service's interval.
-  claim if succeeds {
-    every track in @ledger.tracks {
-      not track.counter.has_failed
-        and track.counter.arc.micros() + result.seam.planned.micros()
-          <= track.service().interval.micros()
-    }
   }
 
   @ledger.hand_in(take bead, spoiled)
