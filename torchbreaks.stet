@@ -247,94 +247,53 @@ pub fn Torch.planned_breaks(self) -> List<PlannedBreak> fails Problem {
 // Runs the actions that are due at this boundary, once each, in the order they were registered.
 // Call it before each seam and after the last. Calling it again retries those that failed.
 pub fn Torch.run_breaks(edit self) -> List<Report> fails Problem uses tasks {
+  spec start = old @ledger
   claim fails == (old self).is_welding()
-  claim if fails problem { problem is :mid_seam and @ledger == old @ledger }
-  claim @ledger.services() == (old @ledger).services()
-  claim @ledger.timeline == old @ledger.timeline and @ledger.boundary == old @ledger.boundary
+  claim if fails problem { problem is :mid_seam and @ledger == start }
+  claim @ledger.timeline == start.timeline and @ledger.boundary == start.boundary
   claim @is_welding() == (old self).is_welding()
-
-  // A counter changes only by a reset, when its own service is reported as done.
-  claim if succeeds {
-    every i, before in old @ledger.tracks { is_accounted_for(before, @ledger.tracks[i], result) }
-  }
 
   // The actions that are due run once each, in order, and never during a seam.
   claim before Actions<Outcome>.run(_, index) {
     not (old self).is_welding()
-      and (old @ledger).needs_break(index)
+      and start.needs_break(index)
       and every Actions<Outcome>.run(_, earlier) returned _ { earlier < index }
   }
 
-  // What an action itself returned decides its counter and its report.
+  // No break is more than its tolerance early, unless it's ordered or a retry.
   claim if succeeds {
-    every index, before in old @ledger.tracks {
-      if (old @ledger).needs_break(index) {
-        is_recorded(index, old @ledger, @ledger, result)
-      } else {
-        @ledger.tracks[index] == before
-      }
+    every track in start.tracks {
+      track.may_be_serviced() or every report in result { report.service != track.name() }
     }
   }
 
-  claim if succeeds {
-    result.map(report => report.service)
-      == (old @ledger).tracks.filter(track => track.needs_break()).map(track => track.name())
-  }
+  // Each break has a report, and a counter resets only when its own service is reported as done.
+  claim if succeeds { are_breaks_recorded(start, @ledger, result, @actions.size()) }
 
-  claim if succeeds {
-    every report in result { report.boundary == @ledger.boundary }
-  }
+  // A report has the outcome that the action itself returned.
+  claim if succeeds { are_outcomes_reported(start, result, @actions.size()) }
 
   // An order stands until its action succeeds.
   claim if succeeds {
     every order: Order {
-      @ledger.stands(order) == ((old @ledger).stands(order) and not is_done(order, result))
+      @ledger.stands(order) == (start.stands(order) and not is_done(order, result))
     }
   }
 
   // Breaks never spoil a plan, and afterward only those that failed are still due.
-  claim if (old @ledger).plan_works() { @ledger.plan_works() }
-  claim if succeeds {
-    every index, track in @ledger.tracks { @ledger.needs_break(index) == track.counter.has_failed }
-  }
-
-  claim if succeeds {
-    @ledger.has_failure() == any report in result { report.outcome is not :done }
-  }
+  claim if start.plan_works() { @ledger.plan_works() }
+  claim if succeeds { are_only_failures_due(@ledger, result, @actions.size()) }
 
   if @ledger.activity is :welding { fail :mid_seam }
 
   var reports = List<Report>()
   for index in 0..@actions.size() {
-    invariant every i, before in old @ledger.tracks {
-      if i < index {
-        is_accounted_for(before, @ledger.tracks[i], reports)
-      } else {
-        @ledger.tracks[i] == before
-      }
-    }
-
     invariant every Actions<Outcome>.run(_, earlier) returned _ { earlier < index }
-    invariant every i, before in old @ledger.tracks {
-      if i < index and (old @ledger).needs_break(i) {
-        is_recorded(i, old @ledger, @ledger, reports)
-      } else {
-        @ledger.tracks[i] == before
-      }
-    }
-
-    invariant reports.map(report => report.service)
-      == (old @ledger).tracks[..index]
-        .filter(track => track.needs_break())
-        .map(track => track.name())
-
-    invariant if (old @ledger).plan_works() { @ledger.plan_works() }
-    invariant every i in 0..index {
-      @ledger.needs_break(i) == @ledger.tracks[i].counter.has_failed
-    }
-
-    invariant (any i in 0..index { @ledger.tracks[i].counter.has_failed })
-      == any report in reports { report.outcome is not :done }
+    invariant every i in index..start.tracks.size { @ledger.tracks[i] == start.tracks[i] }
+    invariant are_breaks_recorded(start, @ledger, reports, index)
+    invariant are_outcomes_reported(start, reports, index)
+    invariant if start.plan_works() { @ledger.plan_works() }
+    invariant are_only_failures_due(@ledger, reports, index)
 
     started = @ledger.start_break(index) else continue
     outcome = @actions.run(index)
@@ -453,42 +412,64 @@ pub fn Torch.counter(self, service: Str) -> Counter? {
 // Lets proved.stet speak of the torch's state.
 internal spec fn Torch.state(self) -> Ledger { @ledger }
 
-// Whether a service was either left alone while it could wait, or run when that was allowed, with
-// a report that matches its new counter.
-spec fn is_accounted_for(before: Track, after: Track, reports: [Report]) -> Bool {
-  if after.counter == before.counter and not before.must_be_serviced() { return true }
+// The claims of `run_breaks` use these definitions. Those with a `count` are about the services
+// that it has been through, which is all of them by the end.
 
-  before.may_be_serviced() and any report in reports {
-    report.service == before.name() and match report.outcome {
-      :done => after.counter == Counter {}
-      :failed(_) => after.counter == Counter { ..before.counter, has_failed: true }
+// Whether each service that needed a break has had it, with one report each, in order. The others
+// are as they were.
+spec fn are_breaks_recorded(before: Ledger, after: Ledger, reports: [Report], count: Int) -> Bool {
+  0 <= count <= before.tracks.size
+    and after.tracks.size == before.tracks.size
+    and (every index, track in before.tracks {
+      if index < count and before.needs_break(index) {
+        is_recorded(track, after.tracks[index], reports)
+      } else {
+        after.tracks[index] == track
+      }
+    })
+    and reports.map(report => report.service)
+      == before.tracks[..count].filter(track => track.needs_break()).map(track => track.name())
+    and every report in reports { report.boundary == before.boundary }
+}
+
+// Whether a report tells of this service's break, and its outcome has decided the new counter.
+spec fn is_recorded(before: Track, after: Track, reports: [Report]) -> Bool {
+  after.course() == before.course() and any report in reports {
+    report.service == before.name()
+      and report.arc == before.counter.arc
+      and report.is_ordered == before.is_ordered
+      and after.counter == match report.outcome {
+        :done => Counter {}
+        :failed(_) => Counter { ..before.counter, has_failed: true }
+      }
+  }
+}
+
+// Whether the action of each service that needed a break ran, and its report has what it returned.
+spec fn are_outcomes_reported(before: Ledger, reports: [Report], count: Int) -> Bool {
+  every index, track in before.tracks {
+    if index < count and before.needs_break(index) {
+      any Actions<Outcome>.run(_, ran) returned outcome {
+        ran == index
+          and any report in reports { report.service == track.name() and report.outcome == outcome }
+      }
     }
   }
 }
 
+// Whether a service needs a break just if it has failed, and some report tells of any failure.
+spec fn are_only_failures_due(ledger: Ledger, reports: [Report], count: Int) -> Bool {
+  count <= ledger.tracks.size
+    and (every i in 0..count { ledger.needs_break(i) == ledger.tracks[i].counter.has_failed })
+    and (any i in 0..count { ledger.tracks[i].counter.has_failed })
+      == any report in reports { report.outcome is not :done }
+}
+
+// Whether a report says that this order was carried out.
 spec fn is_done(order: Order, reports: [Report]) -> Bool {
   any report in reports {
     report.service == order.service
       and report.boundary == order.boundary
       and report.outcome is :done
   }
-}
-
-// Whether this service's action ran, and both its new counter and a report match what it returned.
-spec fn is_recorded(index: Int, before: Ledger, after: Ledger, reports: [Report]) -> Bool {
-  0 <= index < before.tracks.size
-    and index < after.tracks.size
-    and any Actions<Outcome>.run(_, ran) returned outcome {
-      counter = before.tracks[index].counter
-      ran == index
-        and after.tracks[index].counter
-          == (if outcome is :done { Counter {} } else { Counter { ..counter, has_failed: true } })
-        and reports.has(Report {
-          service: before.tracks[index].name(),
-          boundary: before.boundary,
-          arc: counter.arc,
-          outcome,
-          is_ordered: before.tracks[index].is_ordered,
-        })
-    }
 }
