@@ -409,7 +409,7 @@ pub fn Torch.counter(self, service: Str) -> Counter? {
   @ledger.counter(service)
 }
 
-// Lets proved.stet speak of the torch's state.
+// Lets proofs/proved.stet speak of the torch's state.
 internal spec fn Torch.state(self) -> Ledger { @ledger }
 
 // The claims of `run_breaks` use these definitions. Those with a `count` are about the services

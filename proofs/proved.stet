@@ -1,9 +1,9 @@
 // Laws about several calls on a torch. Each is a function that makes the real calls, and is only
 // here for its proof. There's no "pub module" line, so the package's users can't import this file.
-import ./ordered {
+import ./best_advice {
   advice_can_be_given, advice_is_best, advice_works, are_boundaries_of, is_advice_no_worse,
 }
-import ./torchbreaks { ArcTime, Order, Problem, Seam, Torch }
+import ../torchbreaks { ArcTime, Order, Problem, Seam, Torch }
 
 // Once every action at a boundary has succeeded, the next seam of a plan that works does start. If
 // one has failed, it doesn't.

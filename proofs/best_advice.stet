@@ -1,9 +1,9 @@
 // Proves that the schedule's view of an order, as an early due time, is the same as a break that
 // has to run there, and that the advised orders are the best that work. There's no code here.
-import ./advice { advised, fits, is_no_worse }
-import ./ledger { Ledger }
-import ./orders { Order, is_rising, names }
-import ./schedule { Course, can_finish, is_in_window, next_order }
+import ../advice { advised, fits, is_no_worse }
+import ../ledger { Ledger }
+import ../orders { Order, is_rising, names }
+import ../schedule { Course, can_finish, is_in_window, next_order }
 
 // Whether some placing finishes the plan with a break at every order, and with each other break in
 // its window. The service's time runs out at `runs_out`, and `is_ordered` is about this boundary.

@@ -1,6 +1,6 @@
 // Proves that leaving each break until its last chance gives a plan the fewest breaks. There's no
 // code here. `planned_breaks` and `run_breaks` are proved to follow `last_chances`.
-import ./schedule { Course, can_finish, is_in_window, is_last_chance, last_chances }
+import ../schedule { Course, can_finish, is_in_window, is_last_chance, last_chances }
 
 // Whether some placing of at most `most` breaks, from `earliest` on, finishes the plan.
 spec fn can_finish_in(course: Course, earliest: Int, due: Int, most: Int) -> Bool {
