@@ -1,31 +1,14 @@
 import tasks
-
-// Stands for the cell's service station.
-port Station {
-  run(service: Str) -> Outcome
-}
-
-type WorkingStation {}
-
-WorkingStation is Station {
-  fn run(self, _service: Str) -> Outcome { :done }
+import ./tests/helpers {
+  Station, WorkingStation, add, early_tip, forecast, lenient_clean, seams, weld, weld_rest,
 }
 
 with Station = WorkingStation {}
 
-const clean = Service { name: "clean", interval: 100s, tolerance: 30s }
-const tip = Service { name: "tip", interval: 200s, tolerance: 50s }
-
 fn prepare(edit torch: Torch, seconds: [Int]) {
-  torch.register(clean, () => Station.run("clean"))
-  torch.register(tip, () => Station.run("tip"))
-  torch.load(seconds.map(length => Seam { name: "{length}", planned: length * 1s }))
-}
-
-fn weld_as_planned(edit torch: Torch) {
-  bead = torch.start_seam()
-  actual = bead.seam.planned
-  torch.finish_seam(take bead, actual)
+  add(edit torch, lenient_clean)
+  add(edit torch, early_tip)
+  torch.load(seams(seconds))
 }
 
 fn services_run() -> List<Text> { Station.run.calls.map(call => call.args.service) }
@@ -33,13 +16,7 @@ fn services_run() -> List<Text> { Station.run.calls.map(call => call.args.servic
 test "each action runs at its own boundaries" {
   with_torch((edit torch) => {
     prepare(edit torch, [40, 40, 40, 40, 50, 50])
-    var reports = torch.run_breaks()
-    while not torch.seams_left().is_empty() {
-      weld_as_planned(edit torch)
-      reports.append(torch.run_breaks())
-    }
-
-    expect reports.map(report => "{report}") == [
+    expect weld_rest(edit torch) == [
       "clean at boundary 2, after 80s of arc: done",
       "clean at boundary 4, after 80s of arc: done",
       "tip at boundary 4, after 160s of arc: done",
@@ -53,15 +30,15 @@ test "each action runs at its own boundaries" {
 test "a failed action blocks the next seam, and only that action is run again" {
   Station.run.answer_next(:failed("jammed"))
   with_torch((edit torch) => {
-    torch.register(clean, () => Station.run("clean"), Counter { arc: 100s })
-    torch.register(tip, () => Station.run("tip"), Counter { arc: 200s })
+    add(edit torch, lenient_clean, Counter { arc: 100s })
+    add(edit torch, early_tip, Counter { arc: 200s })
     torch.load([Seam { name: "root", planned: 10s }])
     expect torch.run_breaks().map(report => report.outcome) == [:failed("jammed"), :done]
-    expect weld_as_planned(edit torch) fails :break_failed("clean")
+    expect weld(edit torch) fails :break_failed("clean")
     expect torch.counter("clean") == Counter { arc: 100s, has_failed: true }
 
     expect torch.run_breaks().map(report => report.outcome) == [:done]
-    weld_as_planned(edit torch)
+    weld(edit torch)
   })
 
   expect services_run() == ["clean", "tip", "clean"]
@@ -69,9 +46,9 @@ test "a failed action blocks the next seam, and only that action is run again" {
 
 test "a failure that was saved by an earlier run of the program still blocks the torch" {
   with_torch((edit torch) => {
-    torch.register(clean, () => Station.run("clean"), Counter { arc: 80s, has_failed: true })
+    add(edit torch, lenient_clean, Counter { arc: 80s, has_failed: true })
     torch.load([Seam { name: "tack", planned: 1s }])
-    expect weld_as_planned(edit torch) fails :break_failed("clean")
+    expect weld(edit torch) fails :break_failed("clean")
   })
 }
 
@@ -88,9 +65,11 @@ test "no action runs in the middle of a seam" {
 
 test "a duplicate's action isn't kept" {
   with_torch((edit torch) => {
-    torch.register(clean, () => Station.run("clean"))
-    expect torch.register(clean, () => Station.run("duplicate")) fails :duplicate_service("clean")
-    torch.register(tip, () => Station.run("tip"), Counter { arc: 200s })
+    add(edit torch, lenient_clean)
+    expect torch.register(lenient_clean, () => Station.run("duplicate")) fails :duplicate_service(
+      "clean"
+    )
+    add(edit torch, early_tip, Counter { arc: 200s })
     _ = torch.run_breaks()
   })
 
@@ -102,13 +81,9 @@ test "two torches keep their own counters" {
     var lead = Torch.new(), trail = Torch.new()
     prepare(edit lead, [40])
     prepare(edit trail, [40])
-    weld_as_planned(edit lead)
+    weld(edit lead)
     expect lead.counter("clean")?.arc == 40s and trail.counter("clean")?.arc == 0s
   })
-}
-
-fn forecast(torch: Torch) -> Text {
-  torch.planned_breaks().map(planned => "{planned.service} {planned.boundary}").join(", ")
 }
 
 test "the planned breaks follow the actual arc times" {
@@ -128,8 +103,7 @@ test "the planned breaks follow the actual arc times" {
 test "there are no planned breaks once a short seam has spoiled the plan" {
   with_torch((edit torch) => {
     prepare(edit torch, [80, 60])
-    bead = torch.start_seam()
-    torch.finish_seam(take bead, 50s)
+    weld(edit torch, 50s)
     expect forecast(torch) fails :refused(Refusal { seam_index: 1, .. })
   })
 }
@@ -138,14 +112,14 @@ test "an action may wait, and the wait isn't arc time" {
   began = Clock.now()
   with_torch((edit torch) => {
     torch.register(
-      clean,
+      lenient_clean,
       () => {
         _ = tasks.sleep(10m)
         :done
       },
       Counter { arc: 100s },
     )
-    torch.register(tip, () => Station.run("tip"))
+    add(edit torch, early_tip)
     expect torch.run_breaks().map(report => report.service) == ["clean"]
     expect torch.counter("tip") == Counter {}
   })
@@ -156,10 +130,9 @@ test "an action may wait, and the wait isn't arc time" {
 test "a seam's actual time is counted exactly, however short or long it is" {
   actual = each(0s, 1us, 42.5s, 10m + 1us, 1000h)
   with_torch((edit torch) => {
-    torch.register(clean, () => Station.run("clean"), Counter { arc: 1.25s })
+    add(edit torch, lenient_clean, Counter { arc: 1.25s })
     torch.load([Seam { name: "root", planned: 40s }])
-    bead = torch.start_seam()
-    torch.finish_seam(take bead, actual)
+    weld(edit torch, actual)
     expect torch.counter("clean") == Counter { arc: 1.25s + actual }
   })
 }
@@ -168,21 +141,20 @@ test "a failure is a failure whatever its reason says" {
   reason = each("", " ", "done")
   Station.run.answer_next(:failed(reason))
   with_torch((edit torch) => {
-    torch.register(clean, () => Station.run("clean"), Counter { arc: 100s })
+    add(edit torch, lenient_clean, Counter { arc: 100s })
     torch.load([Seam { name: "tack", planned: 1s }])
     expect torch.run_breaks()
       == [Report { service: "clean", boundary: 0, arc: 100s, outcome: :failed(reason) }]
     expect torch.counter("clean") == Counter { arc: 100s, has_failed: true }
-    expect weld_as_planned(edit torch) fails :break_failed("clean")
+    expect weld(edit torch) fails :break_failed("clean")
   })
 }
 
 test "a refusal partway through a plan tells the operator which seam it is" {
   with_torch((edit torch) => {
     prepare(edit torch, [80, 15, 60])
-    bead = torch.start_seam()
-    torch.finish_seam(take bead, 49.5s)
-    weld_as_planned(edit torch) catch problem {
+    weld(edit torch, 49.5s)
+    weld(edit torch) catch problem {
       expect "{problem}"
         == `the plan is refused: "clean" falls due 35.5s into seam "60" (index 2), and may be at most 30s early`
     }
@@ -194,10 +166,9 @@ test "a refusal partway through a plan tells the operator which seam it is" {
 test "a counter stops at the largest Duration, and its service is then due" {
   largest = (1 << 60) * 1us
   with_torch((edit torch) => {
-    torch.register(clean, () => Station.run("clean"), Counter { arc: 1s })
+    add(edit torch, lenient_clean, Counter { arc: 1s })
     torch.load([Seam { name: "root", planned: 40s }])
-    bead = torch.start_seam()
-    torch.finish_seam(take bead, largest)
+    weld(edit torch, largest)
     expect torch.run_breaks().map(report => report.arc) == [largest]
   })
 }
@@ -208,12 +179,12 @@ expect PositiveArcTime.of(0s) is none and PositiveArcTime.of(1us) == 1us
 
 test "with_torch passes on its work's result or failure" {
   expect with_torch((edit torch) => torch.run_breaks().size) == 0
-  expect with_torch((edit torch) => weld_as_planned(edit torch)) fails :no_seam_left
+  expect with_torch((edit torch) => weld(edit torch)) fails :no_seam_left
 }
 
 fn service_spare_torch() -> Outcome {
   with_torch((edit spare) => {
-    spare.register(clean, () => Station.run("spare"), Counter { arc: 100s })
+    spare.register(lenient_clean, () => Station.run("spare"), Counter { arc: 100s })
     _ = spare.run_breaks()
   }) catch problem {
     panic("{problem}")
@@ -224,7 +195,7 @@ fn service_spare_torch() -> Outcome {
 
 test "an action that services another torch is still judged by its own outcome" {
   with_torch((edit torch) => {
-    torch.register(clean, () => service_spare_torch(), Counter { arc: 100s })
+    torch.register(lenient_clean, () => service_spare_torch(), Counter { arc: 100s })
     expect torch.run_breaks().map(report => report.outcome) == [:failed("swapped")]
     expect torch.counter("clean") == Counter { arc: 100s, has_failed: true }
   })
@@ -239,12 +210,12 @@ fn ream_slowly() -> Outcome {
 
 test "a break that's cut short by a time limit blocks the next seam, and can be run again" {
   with_torch((edit torch) => {
-    torch.register(clean, () => ream_slowly(), Counter { arc: 100s })
+    torch.register(lenient_clean, () => ream_slowly(), Counter { arc: 100s })
     torch.load([Seam { name: "tack", planned: 1s }])
     _ = tasks.within(1s, () => torch.run_breaks())
-    expect weld_as_planned(edit torch) fails :break_failed("clean")
+    expect weld(edit torch) fails :break_failed("clean")
 
     expect torch.run_breaks().map(report => report.outcome) == [:done]
-    weld_as_planned(edit torch)
+    weld(edit torch)
   })
 }

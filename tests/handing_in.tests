@@ -64,7 +64,7 @@ test "handing in may leave the plan refused, where a restart fails" {
 test "handing in may leave a break due, and runs no action" {
   with_torch((edit torch) => {
     add(edit torch, clean)
-    torch.register(tip, () => Station.run("tip"), Counter { arc: 50s })
+    add(edit torch, tip, Counter { arc: 50s })
     torch.load(seams([30, 30]))
     _ = spoil(edit torch, 92s)
     expect Station.run never called

@@ -1,6 +1,7 @@
-// A pretend cell, for the tests that follow the tickets' cases.
-import torchbreaks { Order, Outcome, Seam, Service, Torch }
+// A pretend cell, and the services and helpers that the tests share.
+import torchbreaks { Counter, Order, Outcome, Seam, Service, Torch }
 
+// Stands for the cell's service station.
 pub port Station {
   run(service: Str) -> Outcome
 }
@@ -14,9 +15,14 @@ pub WorkingStation is Station {
 pub const clean = Service { name: "clean", interval: 100s, tolerance: 10s }
 pub const tip = Service { name: "tip", interval: 300s, tolerance: 30s }
 
-pub fn add(edit torch: Torch, service: Service) {
+// The same two services, with a wider window or a shorter interval.
+pub const lenient_clean = Service { ..clean, tolerance: 30s }
+pub const early_tip = Service { ..tip, interval: 200s, tolerance: 50s }
+pub const strict_tip = Service { ..tip, interval: 150s, tolerance: 5s }
+
+pub fn add(edit torch: Torch, service: Service, counter: Counter = Counter {}) {
   name = service.name
-  torch.register(service, () => Station.run(name))
+  torch.register(service, () => Station.run(name), counter)
 }
 
 pub fn seams(seconds: [Int]) -> List<Seam> {

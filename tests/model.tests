@@ -4,16 +4,7 @@ import torchbreaks {
   Bead, Counter, Order, Outcome, PlannedBreak, Problem, Refusal, Report, Seam, Service, Torch,
   with_torch,
 }
-
-port Station {
-  run(index: Int) -> Outcome
-}
-
-type WorkingStation {}
-
-WorkingStation is Station {
-  fn run(self, _index: Int) -> Outcome { :done }
-}
+import ./helpers { Station, WorkingStation, add }
 
 with Station = WorkingStation {}
 
@@ -251,7 +242,7 @@ fn register(
 ) {
   index = model.services.size
   service = ModelService { interval, tolerance, arc, has_failed: false }
-  torch.register(service.real(index), () => Station.run(index), Counter { arc: arc * 1s })
+  add(edit torch, service.real(index), Counter { arc: arc * 1s })
   model.services.push(service)
 }
 
@@ -322,13 +313,14 @@ fn run_breaks(edit torch: Torch, edit model: Model, failing: u8) {
 
   calls_before = Station.run.calls.size
   expect torch.run_breaks() == expected
-  expect Station.run.calls[calls_before..].map(call => call.args.index) == due
+  expect Station.run.calls[calls_before..].map(call => call.args.service)
+    == due.map(index => "{index}")
 }
 
 // Welds the next seam for `actual` seconds, or for its planned time, after these spoiled tries.
 fn weld(edit torch: Torch, edit model: Model, actual: Seconds?, spoiled: [FalseStart] = []) {
   if model.obstacle() is some(obstacle) {
-    expect problem_of(() => weld_for(edit torch, 0)) == obstacle
+    expect problem_of(() => helpers.weld(edit torch, 0s)) == obstacle
     return
   }
 
@@ -354,7 +346,7 @@ fn weld(edit torch: Torch, edit model: Model, actual: Seconds?, spoiled: [FalseS
 // Starts the next seam and hands it in. Only the counters change, whatever they then read.
 fn hand_in(edit torch: Torch, edit model: Model, spoiled: Seconds) {
   if model.obstacle() is some(obstacle) {
-    expect problem_of(() => weld_for(edit torch, 0)) == obstacle
+    expect problem_of(() => helpers.weld(edit torch, 0s)) == obstacle
     return
   }
 
@@ -380,7 +372,7 @@ fn check_mid_seam(edit torch: Torch, model: Model) {
   expect torch.withdraw(Order { service: "0", boundary: model.plan.size }) fails :mid_seam
   expect torch.withdraw_all(model.standing_orders()) fails :mid_seam
   expect torch.standing_orders() == model.standing_orders()
-  expect weld_for(edit torch, 0) fails :mid_seam
+  expect helpers.weld(edit torch, 0s) fails :mid_seam
   expect torch.register(model.services[0].real(-1), () => :done) fails :mid_seam
   expect torch.is_welding() and torch.seams_left() == model.seams()[model.welded..]
   check_planned_breaks(torch, model)
@@ -389,11 +381,6 @@ fn check_mid_seam(edit torch: Torch, model: Model) {
 fn problem_of(call: fn() fails Problem) -> Problem? {
   call() catch problem { return problem }
   none
-}
-
-fn weld_for(edit torch: Torch, seconds: Seconds) {
-  bead = torch.start_seam()
-  torch.finish_seam(take bead, seconds * 1s)
 }
 
 // The arc times of a seam's spoiled tries. They're short, so that a restart is often allowed.
@@ -536,7 +523,7 @@ test "a plan that's accepted and goes as planned has just the breaks that were l
 
     var reports = torch.run_breaks()
     for length in model.plan {
-      weld_for(edit torch, length)
+      helpers.weld(edit torch, length * 1s)
       reports.append(torch.run_breaks())
     }
 

@@ -41,7 +41,7 @@ test "a restart after no arc time changes nothing" {
 test "each of several tries is counted once, on every counter" {
   with_torch((edit torch) => {
     add(edit torch, clean)
-    torch.register(tip, () => Station.run("tip"), Counter { arc: 50s })
+    add(edit torch, tip, Counter { arc: 50s })
     torch.load(seams([30, 30]))
     var bead = torch.start_seam()
     for spoiled in [2s, 3s, 4s] { bead = torch.restart_seam(take bead, spoiled) }
@@ -144,7 +144,7 @@ test "a restart that leaves a break due counts its time, and waits for the break
 
 test "a restart waits for a break that the rest of the plan needs, though its own try would fit" {
   with_torch((edit torch) => {
-    torch.register(clean, () => Station.run("clean"), Counter { arc: 88s })
+    add(edit torch, clean, Counter { arc: 88s })
     torch.load(seams([5, 5, 80, 20]))
     expect forecast(torch) == "clean 2, clean 4"
 
@@ -196,7 +196,7 @@ test "a restart stops the cell at once if it spoils the plan further on" {
 test "a spoiled try's time is counted exactly, up to the largest Duration" {
   spoiled = each(1000h + 1us, (1 << 60) * 1us)
   with_torch((edit torch) => {
-    torch.register(clean, () => Station.run("clean"), Counter { arc: 1.25s })
+    add(edit torch, clean, Counter { arc: 1.25s })
     torch.load(seams([30]))
     expect weld_at_second_try(edit torch, spoiled) fails :break_due("clean")
     expect torch.counter("clean") == Counter { arc: 1.25s + spoiled }

@@ -2,9 +2,8 @@
 import runs
 import sim
 import tasks
-import torchbreaks { Bead, Problem, Seam, Service, Torch, with_torch }
-
-const clean = Service { name: "clean", interval: 100s, tolerance: 30s }
+import torchbreaks { Bead, Problem, Seam, Torch, with_torch }
+import ./helpers { lenient_clean, weld }
 
 // Runs `work` in a scope for torches, and returns whether it panicked.
 fn panics(work: scope concurrent fn()) -> Bool {
@@ -16,8 +15,8 @@ fn panics(work: scope concurrent fn()) -> Bool {
 test "a torch's seam can't be ended with another torch's bead" {
   expect panics(() => {
     var lead = Torch.new(), trail = Torch.new()
-    lead.register(clean, () => :done)
-    trail.register(clean, () => :done)
+    lead.register(lenient_clean, () => :done)
+    trail.register(lenient_clean, () => :done)
     lead.load([Seam { name: "girth", planned: 100s }])
     trail.load([Seam { name: "tack", planned: 10s }])
     girth = lead.start_seam()
@@ -55,12 +54,9 @@ with Witness = SilentWitness {}
 // Makes a torch that has welded some seams of the same plan as every other.
 fn torch_after(seam_count: Int) -> Torch {
   var torch = Torch.new()
-  torch.register(clean, () => :done)
+  torch.register(lenient_clean, () => :done)
   torch.load(List.filled(3, Seam { name: "tack", planned: 10s }))
-  for _ in 0..seam_count {
-    bead = torch.start_seam()
-    torch.finish_seam(take bead, 10s)
-  }
+  for _ in 0..seam_count { weld(edit torch, 10s) }
 
   torch
 }
@@ -140,7 +136,7 @@ test "a negative time is stopped when handing in, as when finishing" {
 
 test "a torch doesn't accept the bead of another that was made inside its work" {
   has_panicked = panics(() => with_torch((edit outer) => {
-    outer.register(clean, () => :done)
+    outer.register(lenient_clean, () => :done)
     outer.load(List.filled(2, Seam { name: "a", planned: 90s }))
     var bead = outer.start_seam()
     with_torch((edit inner) => {
@@ -174,10 +170,7 @@ const spots: List<Spot> = [
 
 fn go_to(edit torch: Torch, spot: Spot) {
   torch.load(List.filled(3, spot.seam))
-  for _ in 0..spot.index {
-    bead = torch.start_seam()
-    torch.finish_seam(take bead, 0s)
-  }
+  for _ in 0..spot.index { weld(edit torch, 0s) }
 }
 
 // Calls `work` with a second torch that's at this spot. It can't fail, since the caller has a bead.
