@@ -12,23 +12,6 @@ fn panics(work: scope concurrent fn()) -> Bool {
   false
 }
 
-test "a torch's seam can't be ended with another torch's bead" {
-  expect panics(() => {
-    var lead = Torch.new(), trail = Torch.new()
-    lead.register(lenient_clean, () => :done)
-    trail.register(lenient_clean, () => :done)
-    lead.load([Seam { name: "girth", planned: 100s }])
-    trail.load([Seam { name: "tack", planned: 10s }])
-    girth = lead.start_seam()
-    tack = trail.start_seam()
-
-    // This would charge the girth to the trail torch, and clean it in the middle of the tack.
-    trail.finish_seam(take girth, 100s)
-    _ = trail.run_breaks()
-    lead.finish_seam(take tack, 10s)
-  })
-}
-
 test "a caller can ask whose bead it has" {
   runs.keeping(() => {
     var lead = torch_after(0), trail = torch_after(0)
@@ -38,18 +21,36 @@ test "a caller can ask whose bead it has" {
   })
 }
 
-// Hears of each bead that a torch has accepted, since a panic loses the torches themselves.
+// Hears of each bead that a torch has accepted, since a panic loses the torches themselves. `arc`
+// is what its cleaning counter then reads, if it has one.
 port Witness {
-  accepted(arc: Duration)
+  accepted(arc: Duration?)
 }
 
 shared type SilentWitness {}
 
 SilentWitness is Witness {
-  fn accepted(self, _arc: Duration) {}
+  fn accepted(self, _arc: Duration?) {}
 }
 
 with Witness = SilentWitness {}
+
+type Ending = finish | restart | hand_in
+
+// Gives the bead to the torch, and tells the witness as soon as it's accepted.
+fn end_try(edit torch: Torch, take bead: Bead, ending: Ending, time: Duration) {
+  match ending {
+    :finish => torch.finish_seam(take bead, time)
+    :hand_in => torch.hand_in(take bead, time)
+    :restart => {
+      again = torch.restart_seam(take bead, time)
+      Witness.accepted(torch.counter("clean")?.arc)
+      return torch.finish_seam(take again, 1s)
+    }
+  }
+
+  Witness.accepted(torch.counter("clean")?.arc)
+}
 
 // Makes a torch that has welded some seams of the same plan as every other.
 fn torch_after(seam_count: Int) -> Torch {
@@ -75,60 +76,26 @@ test "each torch accepts its own bead, and no other" (cell: Cell, swaps: List<(u
     var torches = cell.map(torch_after), beads = List<Bead>()
     for edit torch in torches { beads.push(torch.start_seam()) }
     for owner, bead in take beads {
-      edit torch = torches[receivers[owner]]
-      torch.finish_seam(take bead, (owner + 1) * 1s)
-      Witness.accepted(torch.counter("clean")?.arc else panic("it was registered"))
+      end_try(edit torches[receivers[owner]], take bead, :finish, (owner + 1) * 1s)
     }
   })
 
   first_wrong =
     List.filled_by(cell.size, index => index).first_where(owner => receivers[owner] != owner)
   expect has_panicked == (first_wrong is not none)
-  expect Witness.accepted.calls.map(call => call.args.arc)
-    == List.filled_by(first_wrong else cell.size, owner => cell[owner] * 10s + (owner + 1) * 1s)
+  expect Witness.accepted.calls.map(call => call.args.arc) == List.filled_by(
+    first_wrong else cell.size,
+    owner => some(cell[owner] * 10s + (owner + 1) * 1s),
+  )
 }
 
-test "a torch's seam can be restarted with its own bead, and no other" {
-  is_swapped = each(false, true)
-  has_panicked = panics(() => {
-    var lead = torch_after(0), trail = torch_after(0)
-    var lead_bead = lead.start_seam(), trail_bead = trail.start_seam()
-    if is_swapped { swap(edit lead_bead, edit trail_bead) }
-    lead_bead = lead.restart_seam(take lead_bead, 3s)
-    Witness.accepted(lead.counter("clean")?.arc else panic("it was registered"))
-
-    lead.finish_seam(take lead_bead, 10s)
-    trail.finish_seam(take trail_bead, 10s)
-    Witness.accepted(trail.counter("clean")?.arc else panic("it was registered"))
-  })
-
-  expect has_panicked == is_swapped
-  expect Witness.accepted.calls.map(call => call.args.arc)
-    == if is_swapped { [] } else { [3s, 10s] }
-}
-
-test "a torch's seam can be handed in with its own bead, and no other" {
-  is_swapped = each(false, true)
-  has_panicked = panics(() => {
-    var lead = torch_after(0), trail = torch_after(0)
-    var lead_bead = lead.start_seam(), trail_bead = trail.start_seam()
-    if is_swapped { swap(edit lead_bead, edit trail_bead) }
-    lead.hand_in(take lead_bead, 3s)
-    Witness.accepted(lead.counter("clean")?.arc else panic("it was registered"))
-    trail.hand_in(take trail_bead, 4s)
-  })
-
-  expect has_panicked == is_swapped
-  expect Witness.accepted.calls.map(call => call.args.arc) == if is_swapped { [] } else { [3s] }
-}
-
-test "a negative time is stopped when handing in, as when finishing" {
+test "no call that ends a try accepts a negative time" {
   time = each(-1us, 0s)
-  is_handed_in = each(false, true)
+  ending = each(Ending.all)
   has_panicked = panics(() => {
     var torch = torch_after(0)
     bead = torch.start_seam()
-    if is_handed_in { torch.hand_in(take bead, time) } else { torch.finish_seam(take bead, time) }
+    end_try(edit torch, take bead, ending, time)
   })
 
   expect has_panicked == (time < 0s)
@@ -150,14 +117,14 @@ test "a torch doesn't accept the bead of another that was made inside its work" 
 
     // This would leave the counter at 10s after 90s of arc, and the next seam with no cleaning.
     outer.finish_seam(take bead, 10s)
-    Witness.accepted(outer.counter("clean")?.arc else panic("it was registered"))
+    Witness.accepted(outer.counter("clean")?.arc)
   }))
 
   expect Witness.accepted.calls.map(call => call.args.arc) == []
   expect has_panicked
 }
 
-// A seam that a torch from `with_torch` may be welding. The others in its plan are just like it.
+// A seam that a torch may be welding. The others in its plan are just like it.
 data Spot { seam: Seam, index: Size }
 
 const spots: List<Spot> = [
@@ -171,6 +138,25 @@ const spots: List<Spot> = [
 fn go_to(edit torch: Torch, spot: Spot) {
   torch.load(List.filled(3, spot.seam))
   for _ in 0..spot.index { weld(edit torch, 0s) }
+}
+
+test "every call on a torch from Torch.new accepts its own bead, and no other, whatever its seam" {
+  there = spots[each(0..spots.size)]
+  ending = each(Ending.all)
+  is_swapped = each(false, true)
+  has_panicked = panics(() => {
+    var lead = torch_after(0), trail = torch_after(0)
+    go_to(edit trail, there)
+    var lead_bead = lead.start_seam(), trail_bead = trail.start_seam()
+    if is_swapped { swap(edit lead_bead, edit trail_bead) }
+
+    // A failure here would drop the other bead.
+    end_try(edit lead, take lead_bead, ending, 3s) catch problem { panic("{problem}") }
+    end_try(edit trail, take trail_bead, ending, 4s)
+  })
+
+  expect has_panicked == is_swapped
+  expect Witness.accepted.calls.map(call => call.args.arc) == if is_swapped { [] } else { [3s, 4s] }
 }
 
 // Calls `work` with a second torch that's at this spot. It can't fail, since the caller has a bead.
@@ -203,23 +189,6 @@ test "a torch from with_torch owns a bead just while it's welding the same seam 
   })
 }
 
-type Ending = finish | restart | hand_in
-
-// Gives the bead to the torch, and tells the witness as soon as it's accepted.
-fn end_try(edit torch: Torch, take bead: Bead, ending: Ending) {
-  match ending {
-    :finish => torch.finish_seam(take bead, 1s)
-    :hand_in => torch.hand_in(take bead, 1s)
-    :restart => {
-      again = torch.restart_seam(take bead, 1s)
-      Witness.accepted(1s)
-      return torch.finish_seam(take again, 1s)
-    }
-  }
-
-  Witness.accepted(1s)
-}
-
 test "no call on a torch from with_torch accepts a bead for another seam" {
   here = spots[each(0..spots.size)]
   there = spots[each(0..spots.size)]
@@ -230,10 +199,10 @@ test "no call on a torch from with_torch accepts a bead for another seam" {
     with_second_torch(there, (edit inner) => {
       var other = inner.start_seam()
       swap(edit bead, edit other)
-      end_try(edit inner, take other, ending)
+      end_try(edit inner, take other, ending, 1s)
     })
 
-    end_try(edit outer, take bead, ending)
+    end_try(edit outer, take bead, ending, 1s)
   }))
 
   expect has_panicked == (here != there)
