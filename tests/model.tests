@@ -1,21 +1,15 @@
-// Drives a torch through its public calls, and compares each answer with a slow model that's
-// written from SPEC.md and NOTES.md. The model counts whole seconds, and tries every placing.
-import torchbreaks {
-  Bead, Counter, Order, Outcome, PlannedBreak, Problem, Refusal, Report, Seam, Service, Torch,
-  with_torch,
-}
-import ./helpers { Station, WorkingStation, add }
-
-with Station = WorkingStation {}
+// A slow model of a torch, written from SPEC.md, README.md and NOTES.md. It counts whole seconds,
+// tries every placing, and never calls the package. against_model.tests compares the two.
+import torchbreaks { Order, PlannedBreak, Problem, Refusal, Seam, Service }
 
 // The numbers are small so that due times often land on a boundary or on a window's edge.
-type Interval = Int where 1 <= it <= 12
-type Seconds = Int where 0 <= it <= 12
+pub type Interval = Int where 1 <= it <= 12
+pub type Seconds = Int where 0 <= it <= 12
 type Length = Int where 1 <= it <= 5
-type Plan = List<Length> where it.size <= 8
+pub type Plan = List<Length> where it.size <= 8
 
 // `orders` has, for each standing order, how many seams are to be welded before it.
-data ModelService {
+pub data ModelService {
   interval: Interval,
   tolerance: Seconds,
   arc: Int,
@@ -23,7 +17,7 @@ data ModelService {
   orders: List<Int> = [],
 }
 
-data Model { services: List<ModelService> = [], plan: List<Length> = [], welded: Int = 0 }
+pub data Model { services: List<ModelService> = [], plan: List<Length> = [], welded: Int = 0 }
 
 // The most of these seams that can be welded, with or without a break before the first.
 fn ModelService.reach(self, seams: [Length]) -> Int {
@@ -37,17 +31,17 @@ fn ModelService.reach_without_break(self, seams: [Length]) -> Int {
   1 + @after(seam).reach(seams[1..])
 }
 
-fn ModelService.after(self, seconds: Int) -> ModelService {
+pub fn ModelService.after(self, seconds: Int) -> ModelService {
   ModelService { ..self, arc: @arc + seconds, orders: @orders.map(ahead => ahead - 1) }
 }
 
-fn ModelService.is_ordered(self) -> Bool { @orders.has(0) }
+pub fn ModelService.is_ordered(self) -> Bool { @orders.has(0) }
 
 fn ModelService.may_break(self) -> Bool {
   @has_failed or @is_ordered() or @interval - @arc <= @tolerance
 }
 
-fn ModelService.serviced(self) -> ModelService {
+pub fn ModelService.serviced(self) -> ModelService {
   ModelService { ..self, arc: 0, has_failed: false, orders: @orders.filter(ahead => ahead != 0) }
 }
 
@@ -73,16 +67,16 @@ fn ModelService.most_left(self, seams: [Length]) -> Int? {
     .max()
 }
 
-fn ModelService.real(self, index: Int) -> Service {
+pub fn ModelService.real(self, index: Int) -> Service {
   Service { name: "{index}", interval: @interval * 1s, tolerance: @tolerance * 1s }
 }
 
-fn Model.seams(self) -> List<Seam> {
+pub fn Model.seams(self) -> List<Seam> {
   List.filled_by(@plan.size, index => Seam { name: "seam {index}", planned: @plan[index] * 1s })
 }
 
 // Names the first seam that some service can't get past, and the first such service.
-fn Model.refusal(self) -> Refusal? {
+pub fn Model.refusal(self) -> Refusal? {
   left = @plan[@welded..]
   reach = try @services.map(service => service.reach(left)).min()
   if reach == left.size { return none }
@@ -97,12 +91,12 @@ fn Model.refusal(self) -> Refusal? {
   }
 }
 
-fn Model.due_services(self) -> List<Int> {
+pub fn Model.due_services(self) -> List<Int> {
   range_of(@services.size).filter(index => @services[index].needs_break(@plan[@welded..]))
 }
 
 // The first thing that keeps the next seam from starting.
-fn Model.obstacle(self) -> Problem? {
+pub fn Model.obstacle(self) -> Problem? {
   if @welded == @plan.size { return :no_seam_left }
   if @services.find_where(service => service.has_failed) is some(index) {
     return :break_failed("{index}")
@@ -113,7 +107,7 @@ fn Model.obstacle(self) -> Problem? {
 }
 
 // Plays the rest of the plan with every action succeeding, and lists the breaks.
-fn Model.planned_breaks(self) -> List<PlannedBreak> {
+pub fn Model.planned_breaks(self) -> List<PlannedBreak> {
   var model = self, breaks = List<PlannedBreak>()
   loop {
     for index in model.due_services() {
@@ -128,7 +122,7 @@ fn Model.planned_breaks(self) -> List<PlannedBreak> {
   }
 }
 
-fn Model.standing_orders(self) -> List<Order> {
+pub fn Model.standing_orders(self) -> List<Order> {
   var orders = List<Order>()
   for boundary in 0..=@plan.size {
     for index, service in @services {
@@ -141,12 +135,12 @@ fn Model.standing_orders(self) -> List<Order> {
   orders
 }
 
-fn Model.index_of(self, order: Order) -> Int? {
+pub fn Model.index_of(self, order: Order) -> Int? {
   range_of(@services.size).find_where(index => order.service == "{index}")
 }
 
 // Adds the orders, or fails at the first bad one.
-fn Model.with_orders(self, orders: [Order]) -> Model fails Problem {
+pub fn Model.with_orders(self, orders: [Order]) -> Model fails Problem {
   var model = self
   for order in orders {
     index = @index_of(order) else fail :unknown_service(order)
@@ -160,7 +154,7 @@ fn Model.with_orders(self, orders: [Order]) -> Model fails Problem {
   model
 }
 
-fn Model.with_plan(self, plan: Plan) -> Model {
+pub fn Model.with_plan(self, plan: Plan) -> Model {
   services = @services.map(service => ModelService {
     ..service,
     orders: service.orders.filter(ahead => ahead == 0),
@@ -181,7 +175,7 @@ fn ModelService.advice(self, seams: [Length]) -> List<Int> {
     else panic("ordering every break works")
 }
 
-fn Model.advice(self) -> List<Order> fails Problem {
+pub fn Model.advice(self) -> List<Order> fails Problem {
   for seam_index in @welded..@plan.size {
     index = @services.find_where(each => @plan[seam_index] > each.interval) else continue
     service = @services[index].real(index)
@@ -198,356 +192,4 @@ fn Model.advice(self) -> List<Order> fails Problem {
   Model { ..self, services }.standing_orders()
 }
 
-// Checks the advice for the loaded plan, and gives it.
-fn follow_advice(edit torch: Torch, edit model: Model) {
-  advice = model.advice() catch problem {
-    expect problem_of(() => { _ = torch.advice() }) == problem
-    return
-  }
-
-  expect torch.advice() == advice
-  give_orders(edit torch, edit model, advice)
-  expect model.refusal() is none
-}
-
-// Checks the advice for a new plan, and loads the plan with it.
-fn load_as_advised(edit torch: Torch, edit model: Model, plan: Plan) {
-  seams = model.with_plan(plan).seams()
-  advice = model.with_plan(plan).advice() catch problem {
-    expect problem_of(() => { _ = torch.advice_for(seams) }) == problem
-    return
-  }
-
-  expect torch.advice_for(seams) == advice
-  load(edit torch, edit model, plan, advice)
-  expect torch.seams_left() == seams and model.refusal() is none
-}
-
-fn check_planned_breaks(torch: Torch, model: Model) {
-  if model.refusal() is some(refusal) {
-    expect problem_of(() => { _ = torch.planned_breaks() }) == :refused(refusal)
-  } else {
-    expect torch.planned_breaks() == model.planned_breaks()
-  }
-}
-
 fn range_of(size: Size) -> List<Int> { List.filled_by(size, index => index) }
-
-fn register(
-  edit torch: Torch,
-  edit model: Model,
-  interval: Interval,
-  tolerance: Seconds,
-  arc: Seconds,
-) {
-  index = model.services.size
-  service = ModelService { interval, tolerance, arc, has_failed: false }
-  add(edit torch, service.real(index), Counter { arc: arc * 1s })
-  model.services.push(service)
-}
-
-fn load(edit torch: Torch, edit model: Model, plan: Plan, orders: [Order] = []) {
-  seams = model.with_plan(plan).seams()
-  loaded = model.with_plan(plan).with_orders(orders) catch problem {
-    expect problem_of(() => torch.load(seams, orders)) == problem
-    return
-  }
-
-  if loaded.refusal() is some(refusal) {
-    expect problem_of(() => torch.load(seams, orders)) == :refused(refusal)
-  } else {
-    torch.load(seams, orders)
-    model = loaded
-  }
-}
-
-fn give_orders(edit torch: Torch, edit model: Model, orders: [Order]) {
-  model = model.with_orders(orders) catch problem {
-    expect problem_of(() => torch.order(orders)) == problem
-    return
-  }
-
-  torch.order(orders)
-}
-
-fn withdraw(edit torch: Torch, edit model: Model, order: Order) {
-  if model.standing_orders().has(order) and model.index_of(order) is some(index) {
-    torch.withdraw(order)
-    ahead = order.boundary - model.welded
-    model.services[index].orders.retain(other => other != ahead)
-  } else {
-    expect torch.withdraw(order) fails :no_such_order(order)
-  }
-}
-
-fn withdraw_all(edit torch: Torch, edit model: Model, orders: [Order]) {
-  standing = model.standing_orders()
-  if orders.first_where(order => not standing.has(order)) is some(order) {
-    expect torch.withdraw_all(orders) fails :no_such_order(order)
-    return
-  }
-
-  torch.withdraw_all(orders)
-  for edit service in model.services { service.orders.clear() }
-  model = model.with_orders(standing.filter(order => not orders.has(order)))
-}
-
-// Bit i of `failing` says whether service i's action fails.
-fn run_breaks(edit torch: Torch, edit model: Model, failing: u8) {
-  due = model.due_services()
-  var expected = List<Report>()
-  for index in due {
-    edit service = model.services[index]
-    outcome: Outcome = if ((failing >> (index % 8)) & 1) == 1 { :failed("jammed") } else { :done }
-    Station.run.answer_next(outcome)
-    expected.push(Report {
-      service: "{index}",
-      boundary: model.welded,
-      arc: service.arc * 1s,
-      outcome,
-      is_ordered: service.is_ordered(),
-    })
-
-    if outcome is :done { service = service.serviced() } else { service.has_failed = true }
-  }
-
-  calls_before = Station.run.calls.size
-  expect torch.run_breaks() == expected
-  expect Station.run.calls[calls_before..].map(call => call.args.service)
-    == due.map(index => "{index}")
-}
-
-// Welds the next seam for `actual` seconds, or for its planned time, after these spoiled tries.
-fn weld(edit torch: Torch, edit model: Model, actual: Seconds?, spoiled: [FalseStart] = []) {
-  if model.obstacle() is some(obstacle) {
-    expect problem_of(() => helpers.weld(edit torch, 0s)) == obstacle
-    return
-  }
-
-  var bead = torch.start_seam()
-  check_try(edit torch, model, bead)
-  for seconds in spoiled {
-    // A spoiled try brings no order nearer, and the next try is a seam like any other.
-    for edit service in model.services { service.arc += seconds }
-    bead = torch.restart_seam(take bead, seconds * 1s) catch problem {
-      expect model.obstacle() == problem
-      return
-    }
-
-    check_try(edit torch, model, bead)
-  }
-
-  seconds = actual else model.plan[model.welded]
-  torch.finish_seam(take bead, seconds * 1s)
-  for edit service in model.services { service = service.after(seconds) }
-  model.welded += 1
-}
-
-// Starts the next seam and hands it in. Only the counters change, whatever they then read.
-fn hand_in(edit torch: Torch, edit model: Model, spoiled: Seconds) {
-  if model.obstacle() is some(obstacle) {
-    expect problem_of(() => helpers.weld(edit torch, 0s)) == obstacle
-    return
-  }
-
-  calls_before = Station.run.calls.size
-  bead = torch.start_seam()
-  check_try(edit torch, model, bead)
-  torch.hand_in(take bead, spoiled * 1s)
-  for edit service in model.services { service.arc += spoiled }
-  expect Station.run.calls.size == calls_before
-}
-
-// Checks a try that has just started. It can't fail, since that would drop the bead.
-fn check_try(edit torch: Torch, model: Model, bead: Bead) {
-  expect model.obstacle() is none and bead.seam == model.seams()[model.welded]
-  check_mid_seam(edit torch, model) catch _ { panic("a call failed in the middle of a seam") }
-}
-
-// During a seam, the torch answers as it stood at the try's start, and turns down every change.
-fn check_mid_seam(edit torch: Torch, model: Model) {
-  expect torch.load([]) fails :mid_seam
-  expect torch.run_breaks() fails :mid_seam
-  expect torch.order([]) fails :mid_seam
-  expect torch.withdraw(Order { service: "0", boundary: model.plan.size }) fails :mid_seam
-  expect torch.withdraw_all(model.standing_orders()) fails :mid_seam
-  expect torch.standing_orders() == model.standing_orders()
-  expect helpers.weld(edit torch, 0s) fails :mid_seam
-  expect torch.register(model.services[0].real(-1), () => :done) fails :mid_seam
-  expect torch.is_welding() and torch.seams_left() == model.seams()[model.welded..]
-  check_planned_breaks(torch, model)
-}
-
-fn problem_of(call: fn() fails Problem) -> Problem? {
-  call() catch problem { return problem }
-  none
-}
-
-// The arc times of a seam's spoiled tries. They're short, so that a restart is often allowed.
-type FalseStart = Int where 0 <= it <= 4
-type FalseStarts = List<FalseStart> where it.size <= 3
-
-type Step =
-  | register(Interval, Seconds, Seconds)
-  | load(Plan)
-  | run_breaks(u8)
-  | weld(Seconds?)
-  | service_and_weld(Seconds?)
-  | service_and_restart(FalseStarts, Seconds?)
-  | service_and_hand_in(Seconds)
-
-fn take_step(edit torch: Torch, edit model: Model, step: Step) {
-  match step {
-    :register(interval, early, arc) => register(edit torch, edit model, interval, early, arc)
-    :load(next_plan) => load(edit torch, edit model, next_plan)
-    :run_breaks(failing) => run_breaks(edit torch, edit model, failing)
-    :weld(actual) => weld(edit torch, edit model, actual)
-    :service_and_weld(actual) => {
-      run_breaks(edit torch, edit model, 0)
-      weld(edit torch, edit model, actual)
-    }
-    :service_and_restart(spoiled, actual) => {
-      run_breaks(edit torch, edit model, 0)
-      weld(edit torch, edit model, actual, spoiled)
-    }
-    :service_and_hand_in(spoiled) => {
-      run_breaks(edit torch, edit model, 0)
-      hand_in(edit torch, edit model, spoiled)
-    }
-  }
-}
-
-fn check_state(torch: Torch, model: Model) {
-  expect not torch.is_welding() and torch.seams_left() == model.seams()[model.welded..]
-  check_planned_breaks(torch, model)
-  expect torch.standing_orders() == model.standing_orders()
-  for index, service in model.services {
-    expect torch.counter("{index}")
-      == Counter { arc: service.arc * 1s, has_failed: service.has_failed }
-  }
-}
-
-test "a torch agrees with the model" (plan: Plan, tolerance: Seconds, steps: List<Step>) {
-  with_torch((edit torch) => {
-    var model = Model {}
-    register(edit torch, edit model, 7, tolerance, 0)
-    load(edit torch, edit model, plan)
-    for step in steps {
-      take_step(edit torch, edit model, step)
-      check_state(torch, model)
-    }
-  })
-}
-
-// An order for a service's index, so many seams ahead. Most are good, and some aren't.
-data Wish { service: Int, ahead: Int } where 0 <= service <= 2 and -1 <= ahead <= 6
-type Wishes = List<Wish> where it.size <= 3
-
-fn Wish.order(self, here: Int) -> Order { Order { service: "{@service}", boundary: here + @ahead } }
-
-// An order to withdraw. One that's wished for seldom stands, so it may be chosen from those that
-// do.
-type Pick = standing(u8) | wished(Wish)
-
-fn Pick.order(self, model: Model) -> Order? {
-  standing = model.standing_orders()
-  match self {
-    :standing(choice) => standing.get(choice % max(standing.size, 1))
-    :wished(wish) => wish.order(model.welded)
-  }
-}
-
-type OrderingStep =
-  | plain(Step)
-  | service_and_weld
-  | service_and_restart(FalseStarts)
-  | service_and_hand_in(FalseStart)
-  | order(Wishes)
-  | load(Plan, Wishes)
-  | withdraw(Wish)
-  | withdraw_standing(u8)
-  | withdraw_all(List<Pick>)
-  | follow_advice
-  | load_as_advised(Plan)
-
-test "a torch that's given orders agrees with the model" (
-  plan: Plan,
-  tolerances: (Seconds, Seconds),
-  steps: List<OrderingStep>,
-) {
-  with_torch((edit torch) => {
-    var model = Model {}
-    register(edit torch, edit model, 7, tolerances.0, 0)
-    register(edit torch, edit model, 9, tolerances.1, 0)
-    load_as_advised(edit torch, edit model, plan)
-    for step in steps {
-      here = model.welded
-      match step {
-        :plain(plain) => take_step(edit torch, edit model, plain)
-        :service_and_weld => take_step(edit torch, edit model, :service_and_weld(none))
-        :service_and_restart(spoiled) =>
-          take_step(edit torch, edit model, :service_and_restart(spoiled, none))
-        :service_and_hand_in(spoiled) =>
-          take_step(edit torch, edit model, :service_and_hand_in(spoiled))
-        :order(wishes) => give_orders(edit torch, edit model, wishes.map(wish => wish.order(here)))
-        :load(next_plan, wishes) =>
-          load(edit torch, edit model, next_plan, wishes.map(wish => wish.order(0)))
-        :follow_advice => follow_advice(edit torch, edit model)
-        :load_as_advised(next_plan) => load_as_advised(edit torch, edit model, next_plan)
-        :withdraw(wish) => withdraw(edit torch, edit model, wish.order(here))
-        :withdraw_all(picks) =>
-          withdraw_all(edit torch, edit model, picks.filter_map(pick => pick.order(model)))
-        :withdraw_standing(choice) => {
-          standing = model.standing_orders()
-          if not standing.is_empty() {
-            withdraw(edit torch, edit model, standing[choice % standing.size])
-          }
-        }
-      }
-
-      check_state(torch, model)
-    }
-  })
-}
-
-test "a plan that's accepted and goes as planned has just the breaks that were listed" (
-  plan: Plan,
-  tolerances: (Seconds, Seconds),
-) {
-  with_torch((edit torch) => {
-    var model = Model {}
-    register(edit torch, edit model, 6, tolerances.0, 0)
-    register(edit torch, edit model, 11, tolerances.1, 0)
-    load(edit torch, edit model, plan)
-    listed = torch.planned_breaks().map(planned => (planned.service, planned.boundary))
-
-    var reports = torch.run_breaks()
-    for length in model.plan {
-      helpers.weld(edit torch, length * 1s)
-      reports.append(torch.run_breaks())
-    }
-
-    expect reports.map(report => (report.service, report.boundary)) == listed
-  })
-}
-
-// Each list here stands, which is rare in the test above unless it's very short.
-test "any part of the standing orders can be withdrawn at once" (
-  plan: Plan,
-  wishes: List<Wish>,
-  choices: List<u8>,
-) {
-  with_torch((edit torch) => {
-    var model = Model {}
-    for interval in [7, 9, 12] { register(edit torch, edit model, interval, 3, 0) }
-    load_as_advised(edit torch, edit model, plan)
-    take_step(edit torch, edit model, :service_and_weld(none))
-    for wish in wishes {
-      give_orders(edit torch, edit model, [wish.order(model.welded)])
-    }
-
-    orders = choices.filter_map(choice => Pick.standing(choice).order(model))
-    withdraw_all(edit torch, edit model, orders)
-    check_state(torch, model)
-  })
-}
