@@ -192,7 +192,8 @@ fn problem_of(call: fn() fails Problem) -> Problem? {
 type FalseStart = Int where 0 <= it <= 4
 type FalseStarts = List<FalseStart> where it.size <= 3
 
-type Step =
+// What any cell does, whether or not it gives orders.
+type WeldingStep =
   | register(Interval, Seconds, Seconds)
   | load(Plan)
   | run_breaks(u8)
@@ -201,7 +202,17 @@ type Step =
   | service_and_restart(FalseStarts, Seconds?)
   | service_and_hand_in(Seconds)
 
-fn take_step(edit torch: Torch, edit model: Model, step: Step) {
+// The same step with no drift and no long spoiled try, or none if it doesn't service and then weld.
+fn WeldingStep.calmed(self) -> WeldingStep? {
+  match self {
+    :service_and_weld(_) => :service_and_weld(none)
+    :service_and_restart(spoiled, _) => :service_and_restart(spoiled, none)
+    :service_and_hand_in(spoiled) => :service_and_hand_in(spoiled % 5)
+    else => none
+  }
+}
+
+fn take_welding_step(edit torch: Torch, edit model: Model, step: WeldingStep) {
   match step {
     :register(interval, early, arc) => register(edit torch, edit model, interval, early, arc)
     :load(next_plan) => load(edit torch, edit model, next_plan)
@@ -220,6 +231,8 @@ fn take_step(edit torch: Torch, edit model: Model, step: Step) {
       hand_in(edit torch, edit model, spoiled)
     }
   }
+
+  check_state(torch, model)
 }
 
 fn check_state(torch: Torch, model: Model) {
@@ -232,15 +245,12 @@ fn check_state(torch: Torch, model: Model) {
   }
 }
 
-test "a torch agrees with the model" (plan: Plan, tolerance: Seconds, steps: List<Step>) {
+test "a torch agrees with the model" (plan: Plan, tolerance: Seconds, steps: List<WeldingStep>) {
   with_torch((edit torch) => {
     var model = Model {}
     register(edit torch, edit model, 7, tolerance, 0)
     load(edit torch, edit model, plan)
-    for step in steps {
-      take_step(edit torch, edit model, step)
-      check_state(torch, model)
-    }
+    for step in steps { take_welding_step(edit torch, edit model, step) }
   })
 }
 
@@ -262,55 +272,55 @@ fn Pick.order(self, model: Model) -> Order? {
   }
 }
 
+// What a cell that gives orders does as well. A pick often misses, so `withdraw` gets two tries.
 type OrderingStep =
-  | plain(Step)
-  | service_and_weld
-  | service_and_restart(FalseStarts)
-  | service_and_hand_in(FalseStart)
   | order(Wishes)
   | load(Plan, Wishes)
-  | withdraw(Wish)
-  | withdraw_standing(u8)
+  | withdraw(Pick, Pick)
   | withdraw_all(List<Pick>)
   | follow_advice
   | load_as_advised(Plan)
 
+fn take_ordering_step(edit torch: Torch, edit model: Model, step: OrderingStep) {
+  here = model.welded
+  match step {
+    :order(wishes) => give_orders(edit torch, edit model, wishes.map(wish => wish.order(here)))
+    :load(plan, wishes) => load(edit torch, edit model, plan, wishes.map(wish => wish.order(0)))
+    :withdraw(first, second) => for pick in [first, second] {
+      withdraw(edit torch, edit model, pick.order(model) else continue)
+      check_state(torch, model)
+    }
+    :withdraw_all(picks) =>
+      withdraw_all(edit torch, edit model, picks.filter_map(pick => pick.order(model)))
+    :follow_advice => follow_advice(edit torch, edit model)
+    :load_as_advised(plan) => load_as_advised(edit torch, edit model, plan)
+  }
+
+  check_state(torch, model)
+}
+
+// The two lists take turns. In one list of pairs, Stet draws far more empty plans and orders.
 test "a torch that's given orders agrees with the model" (
   plan: Plan,
   tolerances: (Seconds, Seconds),
-  steps: List<OrderingStep>,
+  orderings: List<OrderingStep>,
+  weldings: List<WeldingStep>,
 ) {
   with_torch((edit torch) => {
     var model = Model {}
     register(edit torch, edit model, 7, tolerances.0, 0)
     register(edit torch, edit model, 9, tolerances.1, 0)
     load_as_advised(edit torch, edit model, plan)
-    for step in steps {
-      here = model.welded
-      match step {
-        :plain(plain) => take_step(edit torch, edit model, plain)
-        :service_and_weld => take_step(edit torch, edit model, :service_and_weld(none))
-        :service_and_restart(spoiled) =>
-          take_step(edit torch, edit model, :service_and_restart(spoiled, none))
-        :service_and_hand_in(spoiled) =>
-          take_step(edit torch, edit model, :service_and_hand_in(spoiled))
-        :order(wishes) => give_orders(edit torch, edit model, wishes.map(wish => wish.order(here)))
-        :load(next_plan, wishes) =>
-          load(edit torch, edit model, next_plan, wishes.map(wish => wish.order(0)))
-        :follow_advice => follow_advice(edit torch, edit model)
-        :load_as_advised(next_plan) => load_as_advised(edit torch, edit model, next_plan)
-        :withdraw(wish) => withdraw(edit torch, edit model, wish.order(here))
-        :withdraw_all(picks) =>
-          withdraw_all(edit torch, edit model, picks.filter_map(pick => pick.order(model)))
-        :withdraw_standing(choice) => {
-          standing = model.standing_orders()
-          if not standing.is_empty() {
-            withdraw(edit torch, edit model, standing[choice % standing.size])
-          }
-        }
+    for turn in 0..max(orderings.size, weldings.size) {
+      if orderings.get(turn) is some(ordering) {
+        take_ordering_step(edit torch, edit model, ordering)
       }
 
-      check_state(torch, model)
+      welding = weldings.get(turn) else continue
+
+      // Most steps are calmed, so that plans last long enough to get to their orders.
+      step = if turn % 7 == 6 { welding } else { welding.calmed() else continue }
+      take_welding_step(edit torch, edit model, step)
     }
   })
 }
@@ -346,7 +356,7 @@ test "any part of the standing orders can be withdrawn at once" (
     var model = Model {}
     for interval in [7, 9, 12] { register(edit torch, edit model, interval, 3, 0) }
     load_as_advised(edit torch, edit model, plan)
-    take_step(edit torch, edit model, :service_and_weld(none))
+    take_welding_step(edit torch, edit model, :service_and_weld(none))
     for wish in wishes {
       give_orders(edit torch, edit model, [wish.order(model.welded)])
     }
