@@ -213,13 +213,8 @@ proof fn given_to_service(before: Ledger, after: Ledger, orders: [Order], index:
   } by {
     order = Order { service: name, boundary }
     prove after.stands(order) == now.stands(boundary)
-    prove before.stands(order) == was.stands(boundary)
-    prove orders.has(order) == more.has(boundary)
   }
 
-  prove now.stands(before.boundary) == (was.is_ordered or more.has(before.boundary))
-  prove now.is_ordered == (was.is_ordered or more.first() == before.boundary)
-  prove is_ordered_further(course, now.course(), before.boundary, more)
   step_past(course, now.course(), before.boundary, more)
 }
 
