@@ -80,11 +80,11 @@ These rules are proved for the calls on a `Torch`, whatever the times are and wh
 
 No action runs during a seam. No seam starts, or starts again, during a break, after a failure that still stands, past an order, or if its planned time would take a counter past its interval. No break comes more than its tolerance early, unless it's ordered or a retry.
 
-Each try's exact time is added once to every counter, and a spoiled try leaves the torch on the same seam. A counter resets only when its own action returns `:done`, and each action that runs gets one report, with the outcome that it returned.
+Each try's exact time is added once to every counter, and a spoiled try leaves the torch on the same seam. A torch owns a bead only while it's welding a seam of the same name, planned time and index. A counter resets only when its own action returns `:done`, and each action that runs gets one report, with the outcome that it returned.
 
-Between seams, a plan with valid orders is accepted exactly when it works and isn't too long. A refusal, other than one from advice, names the first seam that some service can't get past wherever its breaks go. The next seam starts exactly when the plan works and no break is needed, and otherwise the reason that's given is true. `planned_breaks` gives each service the fewest breaks that its windows and orders allow. If seams take their planned times, actions succeed and you change nothing on the way, the plan is welded to its end with just those breaks.
+Between seams, a plan with valid orders is accepted exactly when it works and isn't too long. A refusal, other than one from advice, names the first seam that some service can't get past wherever its breaks go. The next seam starts exactly when one is left, the plan works and no break has to run first, and otherwise the reason that's given is true. `planned_breaks` gives each service the fewest breaks that its windows and orders allow. If seams take their planned times, actions succeed and you change nothing on the way, the plan is welded to its end with just those breaks.
 
-Ordering, withdrawing and loading change just the orders that this page says. Giving the advised orders makes the plan work, and no fewer would.
+Ordering and withdrawing add or remove just the orders that you name, or change nothing. Otherwise an order goes only when its action succeeds or a new plan drops it. Giving the advised orders makes the plan work, and no fewer would.
 
 The package can't panic on an index, a sum or a conversion. The two checks under Limits, of times and of beads, are made on every call. The proofs say nothing about what an action does, or about a call whose action panics or never returns. Those about which actions run assume that an action doesn't itself call `run_breaks` on another torch.
 
