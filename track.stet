@@ -140,7 +140,7 @@ pub fn Track.add_arc(edit self, arc: ArcTime) { @counter.arc += arc }
 
 // Moves past a seam, to the next boundary.
 pub fn Track.advance(edit self) {
-  proved require @boundary < @timeline().seams.size
+  require @boundary < @schedule.timeline.seams.size
 
   @boundary += 1
   @is_ordered = @schedule.orders.has(@boundary)
